@@ -1,0 +1,20 @@
+# Notes
+
+## Open questions
+- **Which operation shares resources?** SPEC.md lists "both at once" and "one after the other", and
+  then requirements that "share resources or consume them separately". These are paired in that
+  order: `both` lets one resource count toward both requirements, and `then` uses resources up, so
+  amounts add. A scheduler might expect the reverse, since jobs that run together can't share a
+  machine, and jobs that take turns can. Both operations exist, so only their names depend on this.
+
+## Rules that must always hold
+1. Having more of something never turns enough into too little.
+2. No listed bundle contains another, and two requirements are equal exactly when the same holdings
+   meet them.
+3. A combined requirement asks for no more and no less than its parts: one of them for `either`,
+   each of them for `both`, and a separate share for each of them for `then`.
+4. An addition meets the remaining requirement exactly when it and the holdings together meet the
+   original.
+5. Holdings fall short exactly when they fit under one of the largest insufficient holdings, and none
+   of those could be any larger.
+6. An amount is never negative, and is never silently wrapped, capped or dropped.
