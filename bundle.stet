@@ -1,0 +1,73 @@
+// Whole-number amounts of resources. A bundle may stand for what's needed or for what's on hand.
+
+pub type Amount = Int where it >= 0
+
+// Zeros aren't stored, so that bundles with the same amounts are equal.
+pub type Bundle<K: Key + Copy + Owned> { pub readonly amounts: Map<K, Amount> }
+  claim every _, amount in @amounts { amount > 0 }
+
+Bundle is Equal
+
+Bundle<K: Key + Copy + Owned + Shown> is Shown {
+  fn text(self) -> Text {
+    "\{{@amounts.map((key, amount) => "{key}: {amount}").join(", ")}}"
+  }
+}
+
+// Each case holds the key whose amount was refused.
+pub type AmountError<K: Owned> = negative(K) | too_large(K)
+
+AmountError<K: Owned + Shown> is Shown {
+  fn text(self) -> Text {
+    match self {
+      :negative(key) => "the amount of {key} is negative"
+      :too_large(key) => "the amount of {key} is more than {Int.max_value()}"
+    }
+  }
+}
+
+pub fn Bundle.empty() -> Bundle<K> {
+  claim result.is_empty()
+
+  Bundle { amounts: Map() }
+}
+
+// Makes a bundle from keys and their amounts. If a key is repeated, its amounts are added up.
+pub fn Bundle.of(pairs: [(K, Int)]) -> Bundle<K> fails AmountError<K> {
+  var bundle = Bundle<K>.empty()
+  for (key, amount) in pairs {
+    if amount < 0 { fail :negative(key) }
+    bundle.add(key, amount)
+  }
+
+  bundle
+}
+
+// Returns 0 for a key that the bundle doesn't have.
+pub fn Bundle.amount(self, key: K) -> Amount { @amounts.get(key) else 0 }
+
+pub fn Bundle.is_empty(self) -> Bool { @amounts.is_empty() }
+
+// Whether this bundle has at least as much of everything as the other.
+pub fn Bundle.contains(self, other: Bundle<K>) -> Bool {
+  claim result == every key: K { @amount(key) >= other.amount(key) }
+
+  other.amounts.all((key, amount) => @amount(key) >= amount)
+}
+
+// Returns the two bundles put together.
+pub fn Bundle.plus(self, other: Bundle<K>) -> Bundle<K> fails AmountError<K> {
+  claim fails == any key: K { @amount(key) + other.amount(key) > Int.max_value() }
+  claim if succeeds {
+    every key: K { result.amount(key) == @amount(key) + other.amount(key) }
+  }
+
+  var total = copy self
+  for key, amount in other.amounts { total.add(key, amount) }
+  total
+}
+
+fn Bundle.add(edit self, key: K, amount: Amount) fails AmountError<K> {
+  total = @amount(key).checked_add(amount) else fail :too_large(key)
+  if total > 0 { @amounts[key] = total }
+}
