@@ -7,3 +7,100 @@ import ./bundle
 pub type Amount = bundle.Amount
 pub type Bundle<K: Key + Copy + Owned> = bundle.Bundle<K>
 pub type AmountError<K: Owned> = bundle.AmountError<K>
+
+// Holdings meet a requirement if they contain one of its bundles. The order of the bundles means
+// nothing, and `==` ignores it.
+pub type Requirement<K: Key + Copy + Owned> { minimums: List<Bundle<K>> }
+  // No listed bundle contains another.
+  claim every i, bundle in @minimums {
+    every j, other in @minimums { i == j or not bundle.contains(other) }
+  }
+
+Requirement<K> is Equal {
+  fn equals(self, other: Self) -> Bool { @implies(other) and other.implies(self) }
+}
+
+Requirement<K: Key + Copy + Owned + Shown> is Shown {
+  fn text(self) -> Text {
+    if @is_impossible() { "impossible" } else { @minimums.map(bundle => "{bundle}").join(" or ") }
+  }
+}
+
+// The requirement that no holdings meet.
+pub fn Requirement.impossible() -> Requirement<K> {
+  claim every holdings: Bundle<K> { not result.is_met_by(holdings) }
+
+  Requirement { minimums: [] }
+}
+
+// The requirement that asks for nothing, so that all holdings meet it.
+pub fn Requirement.free() -> Requirement<K> {
+  claim every holdings: Bundle<K> { result.is_met_by(holdings) }
+
+  Requirement.at_least(Bundle<K>.empty())
+}
+
+pub fn Requirement.at_least(take bundle: Bundle<K>) -> Requirement<K> {
+  claim every holdings: Bundle<K> { result.is_met_by(holdings) == holdings.contains(old bundle) }
+
+  Requirement { minimums: [bundle] }
+}
+
+// The requirement that any one of these bundles meets. With no bundles, it's impossible.
+pub fn Requirement.any_of(bundles: [Bundle<K>]) -> Requirement<K> {
+  claim every holdings: Bundle<K> {
+    result.is_met_by(holdings) == any bundle in bundles { holdings.contains(bundle) }
+  }
+
+  var requirement = Requirement<K>.impossible()
+  for at, bundle in bundles {
+    invariant every holdings: Bundle<K> {
+      requirement.is_met_by(holdings) == any done in bundles[..at] { holdings.contains(done) }
+    }
+
+    requirement.accept(bundle)
+  }
+
+  requirement
+}
+
+// The minimum bundles, none of which contains another.
+pub fn Requirement.bundles(self) -> [Bundle<K>] { @minimums }
+
+pub fn Requirement.is_met_by(self, holdings: Bundle<K>) -> Bool {
+  claim result == any bundle in @bundles() { holdings.contains(bundle) }
+
+  @minimums.any(bundle => holdings.contains(bundle))
+}
+
+pub fn Requirement.is_impossible(self) -> Bool {
+  claim result == every holdings: Bundle<K> { not @is_met_by(holdings) }
+
+  @minimums.is_empty()
+}
+
+pub fn Requirement.is_free(self) -> Bool {
+  claim result == every holdings: Bundle<K> { @is_met_by(holdings) }
+
+  @is_met_by(Bundle<K>.empty())
+}
+
+// Whether all holdings that meet this requirement meet the other too.
+pub fn Requirement.implies(self, other: Requirement<K>) -> Bool {
+  claim result == every holdings: Bundle<K> {
+    if @is_met_by(holdings) { other.is_met_by(holdings) }
+  }
+
+  @minimums.all(bundle => other.is_met_by(bundle))
+}
+
+// Adds one more way to meet the requirement, and keeps only the minimum bundles.
+fn Requirement.accept(edit self, take bundle: Bundle<K>) {
+  claim every holdings: Bundle<K> {
+    @is_met_by(holdings) == ((old self).is_met_by(holdings) or holdings.contains(old bundle))
+  }
+
+  if @is_met_by(bundle) { return }
+  @minimums.retain(listed => not listed.contains(bundle))
+  @minimums.push(bundle)
+}

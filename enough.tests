@@ -1,0 +1,42 @@
+type Stock = Bundle<Text>
+type Need = Requirement<Text>
+
+fn small(count: Int) -> Stock { Stock.of([("small", count)]) }
+fn licensed_large() -> Stock { Stock.of([("large", 1), ("license", 1)]) }
+
+// The job in SPEC.md.
+fn job() -> Need { Need.any_of([small(4), licensed_large()]) }
+
+test "any one whole bundle is enough, and parts of several aren't" {
+  expect job().is_met_by(small(4)) and job().is_met_by(small(5))
+  expect job().is_met_by(licensed_large())
+  expect not job().is_met_by(Stock.of([("small", 3), ("large", 9)]))
+  expect not job().is_met_by(Stock.empty())
+}
+
+test "only the minimum bundles are listed" {
+  need = Need.any_of([small(6), licensed_large(), small(4), small(5), small(4)])
+  expect need.bundles() == [licensed_large(), small(4)]
+  expect need == job()
+  expect need != Need.any_of([small(5), licensed_large()])
+}
+
+test "no bundles is impossible, and an empty bundle is free" {
+  expect Need.any_of([]) == Need.impossible()
+  expect Need.any_of([small(4), small(0)]) == Need.free()
+  expect Need.impossible().is_impossible() and not Need.impossible().is_free()
+  expect Need.free().is_free() and not Need.free().is_impossible()
+  expect not job().is_free() and not job().is_impossible()
+}
+
+test "a stricter requirement implies a looser one" {
+  expect Need.at_least(small(5)).implies(job())
+  expect not job().implies(Need.at_least(small(4)))
+  expect Need.impossible().implies(job()) and job().implies(Need.free())
+}
+
+test "requirements print" {
+  expect "{job()}" == `{small: 4} or {large: 1, license: 1}`
+  expect "{Need.free()}" == `{}`
+  expect "{Need.impossible()}" == "impossible"
+}

@@ -1,0 +1,13 @@
+// Laws that compare several calls. This file is only here for its proofs, and can't be imported.
+
+import ./enough { Bundle, Requirement }
+
+pub proof fn more_is_still_enough(need: Requirement<Text>, less: Bundle<Text>, more: Bundle<Text>) {
+  require every key: Text { more.amount(key) >= less.amount(key) }
+
+  claim if need.is_met_by(less) { need.is_met_by(more) }
+}
+
+pub proof fn equal_means_equivalent(a: Requirement<Text>, b: Requirement<Text>) {
+  claim (a == b) == every holdings: Bundle<Text> { a.is_met_by(holdings) == b.is_met_by(holdings) }
+}
