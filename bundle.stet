@@ -67,6 +67,18 @@ pub fn Bundle.plus(self, other: Bundle<K>) -> Bundle<K> fails AmountError<K> {
   total
 }
 
+// Returns the smallest bundle that contains both, which has the larger amount of each key.
+pub fn Bundle.union(self, other: Bundle<K>) -> Bundle<K> {
+  claim every key: K { result.amount(key) == max(@amount(key), other.amount(key)) }
+
+  var amounts = copy @amounts
+  for key, amount in other.amounts {
+    if amount > @amount(key) { amounts[key] = amount }
+  }
+
+  Bundle { amounts }
+}
+
 fn Bundle.add(edit self, key: K, amount: Amount) fails AmountError<K> {
   total = @amount(key).checked_add(amount) else fail :too_large(key)
   if total > 0 { @amounts[key] = total }

@@ -94,6 +94,60 @@ pub fn Requirement.implies(self, other: Requirement<K>) -> Bool {
   @minimums.all(bundle => other.is_met_by(bundle))
 }
 
+// The requirement that's met when at least one of the two is.
+pub fn Requirement.either(self, other: Requirement<K>) -> Requirement<K> {
+  claim every holdings: Bundle<K> {
+    result.is_met_by(holdings) == (@is_met_by(holdings) or other.is_met_by(holdings))
+  }
+
+  var combined = copy self
+  for at, bundle in other.minimums {
+    invariant every holdings: Bundle<K> {
+      combined.is_met_by(holdings)
+        == (@is_met_by(holdings) or any done in other.minimums[..at] { holdings.contains(done) })
+    }
+
+    combined.accept(bundle)
+  }
+
+  combined
+}
+
+// The requirement to meet both at once. They share resources, so 4 machines and 3 machines need 4.
+pub fn Requirement.both(self, other: Requirement<K>) -> Requirement<K> {
+  claim every holdings: Bundle<K> {
+    result.is_met_by(holdings) == (@is_met_by(holdings) and other.is_met_by(holdings))
+  }
+
+  var combined = Requirement<K>.impossible()
+  for i, mine in @minimums {
+    invariant every holdings: Bundle<K> {
+      combined.is_met_by(holdings)
+        == (other.is_met_by(holdings) and any done in @minimums[..i] { holdings.contains(done) })
+    }
+
+    // If this bundle already meets both, pairing it could only make larger ones.
+    if other.is_met_by(mine) {
+      combined.accept(mine)
+      continue
+    }
+
+    spec before = combined
+    for j, theirs in other.minimums {
+      invariant every holdings: Bundle<K> {
+        combined.is_met_by(holdings)
+          == (before.is_met_by(holdings)
+            or (holdings.contains(mine)
+              and any done in other.minimums[..j] { holdings.contains(done) }))
+      }
+
+      combined.accept(mine.union(theirs))
+    }
+  }
+
+  combined
+}
+
 // Adds one more way to meet the requirement, and keeps only the minimum bundles.
 fn Requirement.accept(edit self, take bundle: Bundle<K>) {
   claim every holdings: Bundle<K> {

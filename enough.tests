@@ -40,3 +40,17 @@ test "requirements print" {
   expect "{Need.free()}" == `{}`
   expect "{Need.impossible()}" == "impossible"
 }
+
+test "either keeps the minimum bundles of the two" {
+  expect job().either(Need.at_least(small(3))) == Need.any_of([small(3), licensed_large()])
+  expect job().either(Need.impossible()) == job()
+  expect job().either(Need.free()) == Need.free()
+}
+
+test "both lets one resource count toward each requirement" {
+  mixed = Stock.of([("small", 3), ("large", 1), ("license", 1)])
+  expect job().both(Need.at_least(small(3))) == Need.any_of([small(4), mixed])
+  expect job().both(job()) == job()
+  expect job().both(Need.free()) == job()
+  expect job().both(Need.impossible()) == Need.impossible()
+}

@@ -1,0 +1,79 @@
+// Compares the package with the words of SPEC.md, by trying all the holdings in a small world. The
+// model keeps its bundles as they were stated, and calls nothing of the package's.
+
+import enough { Bundle, Requirement }
+
+// A variant has no order, so this also shows that keys don't need one.
+type Resource = cpu | ram | gpu
+
+type Few = Int where 0 <= it <= 3
+type Stated = List<(Few, Few, Few)> where it.size <= 6
+
+data Point { cpu: Int, ram: Int, gpu: Int }
+
+fn points(stated: Stated) -> List<Point> {
+  stated.map(((cpu, ram, gpu)) => Point { cpu, ram, gpu })
+}
+
+fn all_points_up_to(top: Point) -> List<Point> {
+  var all = List<Point>()
+  for cpu in 0..=top.cpu {
+    for ram in 0..=top.ram {
+      for gpu in 0..=top.gpu { all.push(Point { cpu, ram, gpu }) }
+    }
+  }
+
+  all
+}
+
+// This goes past any stated amount.
+fn world() -> List<Point> { all_points_up_to(Point { cpu: 4, ram: 4, gpu: 4 }) }
+
+fn is_enough(stated: Stated, held: Point) -> Bool {
+  stated.any(((cpu, ram, gpu)) => held.cpu >= cpu and held.ram >= ram and held.gpu >= gpu)
+}
+
+fn bundle_of(point: Point) -> Bundle<Resource> {
+  Bundle<Resource>.of([(:cpu, point.cpu), (:ram, point.ram), (:gpu, point.gpu)])
+}
+
+fn requirement_of(stated: Stated) -> Requirement<Resource> {
+  Requirement.any_of(points(stated).map(bundle_of))
+}
+
+fn one_less(point: Point) -> List<Point> {
+  var less = List<Point>()
+  if point.cpu > 0 { less.push(Point { ..point, cpu: point.cpu - 1 }) }
+  if point.ram > 0 { less.push(Point { ..point, ram: point.ram - 1 }) }
+  if point.gpu > 0 { less.push(Point { ..point, gpu: point.gpu - 1 }) }
+  less
+}
+
+// Whether the requirement is met by just the holdings that the model accepts, and lists just those
+// that have nothing to spare, once each.
+fn agrees(requirement: Requirement<Resource>, accepts: fn(Point) -> Bool) -> Bool {
+  minimums = world().filter(point => accepts(point) and not one_less(point).any(accepts))
+  world().all(point => requirement.is_met_by(bundle_of(point)) == accepts(point))
+    and requirement.bundles().size == minimums.size
+    and minimums.all(point => requirement.bundles().has(bundle_of(point)))
+}
+
+test "any_of" (a: Stated) { expect agrees(requirement_of(a), held => is_enough(a, held)) }
+
+test "comparisons" (a: Stated, b: Stated) {
+  first = requirement_of(a)
+  second = requirement_of(b)
+  expect first.implies(second) == world().all(held => not is_enough(a, held) or is_enough(b, held))
+  expect (first == second) == world().all(held => is_enough(a, held) == is_enough(b, held))
+  expect first == requirement_of(a.reversed())
+}
+
+test "either" (a: Stated, b: Stated) {
+  combined = requirement_of(a).either(requirement_of(b))
+  expect agrees(combined, held => is_enough(a, held) or is_enough(b, held))
+}
+
+test "both" (a: Stated, b: Stated) {
+  combined = requirement_of(a).both(requirement_of(b))
+  expect agrees(combined, held => is_enough(a, held) and is_enough(b, held))
+}
