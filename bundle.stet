@@ -79,6 +79,21 @@ pub fn Bundle.union(self, other: Bundle<K>) -> Bundle<K> {
   Bundle { amounts }
 }
 
+// Returns what this bundle has beyond the other. Where the other has more, that's nothing.
+pub fn Bundle.without(self, other: Bundle<K>) -> Bundle<K> {
+  claim every key: K {
+    result.amount(key) == max(@amount(key) - other.amount(key), 0)
+  }
+
+  var amounts = Map<K, Amount>()
+  for key, amount in @amounts {
+    left = amount - other.amount(key)
+    if left > 0 { amounts[key] = left }
+  }
+
+  Bundle { amounts }
+}
+
 fn Bundle.add(edit self, key: K, amount: Amount) fails AmountError<K> {
   total = @amount(key).checked_add(amount) else fail :too_large(key)
   if total > 0 { @amounts[key] = total }

@@ -148,6 +148,16 @@ pub fn Requirement.both(self, other: Requirement<K>) -> Requirement<K> {
   combined
 }
 
+// What's still missing: the requirement that an addition to these holdings has to meet. It's free
+// if they're enough already.
+pub fn Requirement.remaining(self, holdings: Bundle<K>) -> Requirement<K> {
+  claim every addition: Bundle<K> {
+    result.is_met_by(addition) == @is_met_by_total(holdings, addition)
+  }
+
+  Requirement.any_of(@minimums.map(bundle => bundle.without(holdings)))
+}
+
 // Adds one more way to meet the requirement, and keeps only the minimum bundles.
 fn Requirement.accept(edit self, take bundle: Bundle<K>) {
   claim every holdings: Bundle<K> {
@@ -157,4 +167,11 @@ fn Requirement.accept(edit self, take bundle: Bundle<K>) {
   if @is_met_by(bundle) { return }
   @minimums.retain(listed => not listed.contains(bundle))
   @minimums.push(bundle)
+}
+
+// Whether two holdings together are enough. The sums here are exact, however large they are.
+pub spec fn Requirement.is_met_by_total(self, first: Bundle<K>, second: Bundle<K>) -> Bool {
+  any bundle in @bundles() {
+    every key: K { first.amount(key) + second.amount(key) >= bundle.amount(key) }
+  }
 }

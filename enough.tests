@@ -54,3 +54,20 @@ test "both lets one resource count toward each requirement" {
   expect job().both(Need.free()) == job()
   expect job().both(Need.impossible()) == Need.impossible()
 }
+
+test "what's on hand counts toward every alternative" {
+  missing = job().remaining(Stock.of([("small", 3), ("license", 5), ("desk", 1)]))
+  expect missing == Need.any_of([small(1), Stock.of([("large", 1)])])
+}
+
+test "an alternative is dropped once another needs only a part of it" {
+  need = Need.any_of([small(2), Stock.of([("small", 1), ("large", 1)])])
+  expect need.remaining(small(1)) == Need.any_of([small(1), Stock.of([("large", 1)])])
+  expect need.remaining(Stock.of([("large", 1)])).bundles() == [small(1)]
+}
+
+test "nothing remains once there's enough, and the impossible stays so" {
+  expect job().remaining(small(Int.max_value())) == Need.free()
+  expect job().remaining(Stock.empty()) == job()
+  expect Need.impossible().remaining(small(9)) == Need.impossible()
+}

@@ -11,3 +11,9 @@ pub proof fn more_is_still_enough(need: Requirement<Text>, less: Bundle<Text>, m
 pub proof fn equal_means_equivalent(a: Requirement<Text>, b: Requirement<Text>) {
   claim (a == b) == every holdings: Bundle<Text> { a.is_met_by(holdings) == b.is_met_by(holdings) }
 }
+
+pub proof fn remaining_is_exact(need: Requirement<Text>, held: Bundle<Text>, added: Bundle<Text>) {
+  claim if held.plus(added) returns total {
+    need.remaining(held).is_met_by(added) == need.is_met_by(total)
+  }
+}

@@ -33,6 +33,10 @@ fn is_enough(stated: Stated, held: Point) -> Bool {
   stated.any(((cpu, ram, gpu)) => held.cpu >= cpu and held.ram >= ram and held.gpu >= gpu)
 }
 
+fn Point.plus(self, other: Point) -> Point {
+  Point { cpu: @cpu + other.cpu, ram: @ram + other.ram, gpu: @gpu + other.gpu }
+}
+
 fn bundle_of(point: Point) -> Bundle<Resource> {
   Bundle<Resource>.of([(:cpu, point.cpu), (:ram, point.ram), (:gpu, point.gpu)])
 }
@@ -76,4 +80,10 @@ test "either" (a: Stated, b: Stated) {
 test "both" (a: Stated, b: Stated) {
   combined = requirement_of(a).both(requirement_of(b))
   expect agrees(combined, held => is_enough(a, held) and is_enough(b, held))
+}
+
+test "remaining" (a: Stated, cpu: Few, ram: Few, gpu: Few) {
+  held = Point { cpu, ram, gpu }
+  missing = requirement_of(a).remaining(bundle_of(held))
+  expect agrees(missing, addition => is_enough(a, held.plus(addition)))
 }
