@@ -98,3 +98,8 @@ fn Bundle.add(edit self, key: K, amount: Amount) fails AmountError<K> {
   total = @amount(key).checked_add(amount) else fail :too_large(key)
   if total > 0 { @amounts[key] = total }
 }
+
+// Whether this bundle has room for two others side by side. The sums here are exact.
+pub spec fn Bundle.contains_sum(self, first: Bundle<K>, second: Bundle<K>) -> Bool {
+  every key: K { @amount(key) >= first.amount(key) + second.amount(key) }
+}

@@ -148,6 +148,51 @@ pub fn Requirement.both(self, other: Requirement<K>) -> Requirement<K> {
   combined
 }
 
+// The requirement to meet one and then the other from what's left. Each uses up its own resources,
+// so 4 machines and then 3 machines need 7. It fails only if one of the minimum bundles would have
+// an amount that's too large for an Int.
+pub fn Requirement.then(self, other: Requirement<K>) -> Requirement<K> fails AmountError<K> {
+  claim if succeeds {
+    every holdings: Bundle<K> {
+      result.is_met_by(holdings) == any mine in @bundles() { other.is_met_after(mine, holdings) }
+    }
+  }
+
+  // No way to meet it is lost for being too large.
+  claim if succeeds {
+    every mine in @bundles() {
+      every theirs in other.bundles() { result.is_met_by_total(mine, theirs) }
+    }
+  }
+
+  claim if fails {
+    any mine in @bundles() {
+      any theirs in other.bundles() { @overflows_at(other, mine, theirs) }
+    }
+  }
+
+  combined = @sums_that_fit(other)
+
+  // A sum that doesn't fit is no loss if it contains one that does.
+  for i, mine in @minimums {
+    invariant every done in @minimums[..i] {
+      every theirs in other.minimums { combined.is_met_by_total(done, theirs) }
+    }
+
+    for j, theirs in other.minimums {
+      invariant every done in other.minimums[..j] { combined.is_met_by_total(mine, done) }
+
+      _ = mine.plus(theirs) catch error {
+        if combined.accepts_total(mine, theirs) { continue }
+        prove @overflows_at(other, mine, theirs)
+        fail error
+      }
+    }
+  }
+
+  combined
+}
+
 // What's still missing: the requirement that an addition to these holdings has to meet. It's free
 // if they're enough already.
 pub fn Requirement.remaining(self, holdings: Bundle<K>) -> Requirement<K> {
@@ -156,6 +201,41 @@ pub fn Requirement.remaining(self, holdings: Bundle<K>) -> Requirement<K> {
   }
 
   Requirement.any_of(@minimums.map(bundle => bundle.without(holdings)))
+}
+
+// Adds each bundle to each of the other's, and leaves out the sums that are too large to store.
+fn Requirement.sums_that_fit(self, other: Requirement<K>) -> Requirement<K> {
+  claim every holdings: Bundle<K> {
+    result.is_met_by(holdings) == any mine in @minimums { other.is_met_after(mine, holdings) }
+  }
+
+  var sums = Requirement<K>.impossible()
+  for i, mine in @minimums {
+    invariant every holdings: Bundle<K> {
+      sums.is_met_by(holdings) == any done in @minimums[..i] { other.is_met_after(done, holdings) }
+    }
+
+    spec before = sums
+    for j, theirs in other.minimums {
+      invariant every holdings: Bundle<K> {
+        sums.is_met_by(holdings)
+          == (before.is_met_by(holdings)
+            or any done in other.minimums[..j] { holdings.contains_sum(mine, done) })
+      }
+
+      sum = mine.plus(theirs) catch _ { continue }
+      sums.accept(sum)
+    }
+  }
+
+  sums
+}
+
+// This doesn't add the two, so it works even if their total is too large to store.
+fn Requirement.accepts_total(self, first: Bundle<K>, second: Bundle<K>) -> Bool {
+  claim result == @is_met_by_total(first, second)
+
+  @minimums.any(bundle => second.contains(bundle.without(first)))
 }
 
 // Adds one more way to meet the requirement, and keeps only the minimum bundles.
@@ -173,5 +253,25 @@ fn Requirement.accept(edit self, take bundle: Bundle<K>) {
 pub spec fn Requirement.is_met_by_total(self, first: Bundle<K>, second: Bundle<K>) -> Bool {
   any bundle in @bundles() {
     every key: K { first.amount(key) + second.amount(key) >= bundle.amount(key) }
+  }
+}
+
+// Whether these holdings can pay for the spent bundle, and still be enough.
+pub spec fn Requirement.is_met_after(self, spent: Bundle<K>, holdings: Bundle<K>) -> Bool {
+  any bundle in @bundles() { holdings.contains_sum(spent, bundle) }
+}
+
+// Whether the sum of two bundles contains no holdings that fit in Ints and are enough for this
+// requirement and then the other.
+pub spec fn Requirement.overflows_at(
+  self,
+  other: Requirement<K>,
+  mine: Bundle<K>,
+  theirs: Bundle<K>,
+) -> Bool {
+  every holdings: Bundle<K> {
+    if any spent in @bundles() { other.is_met_after(spent, holdings) } {
+      any key: K { holdings.amount(key) > mine.amount(key) + theirs.amount(key) }
+    }
   }
 }

@@ -71,3 +71,27 @@ test "nothing remains once there's enough, and the impossible stays so" {
   expect job().remaining(Stock.empty()) == job()
   expect Need.impossible().remaining(small(9)) == Need.impossible()
 }
+
+test "then gives each requirement its own resources" {
+  one_each = Stock.of([("small", 4), ("large", 1), ("license", 1)])
+  two_large = Stock.of([("large", 2), ("license", 2)])
+  expect job().then(job()) == Need.any_of([small(8), one_each, two_large])
+  expect job().then(Need.free()) == job()
+  expect job().then(Need.impossible()) == Need.impossible()
+}
+
+test "then fails if a minimum bundle is too large, even when others fit" {
+  almost = Need.at_least(small(Int.max_value() - 4))
+  expect almost.then(job()).bundles().has(small(Int.max_value()))
+  expect Need.at_least(small(Int.max_value() - 3)).then(job()) fails :too_large("small")
+}
+
+test "a sum that's too large doesn't matter if it isn't a minimum" {
+  disk = Stock.of([("disk", 1)])
+  tape = Stock.of([("tape", 1)])
+  huge = small(Int.max_value())
+  first = Need.any_of([huge.plus(disk), tape])
+  second = Need.any_of([huge.plus(tape), disk])
+  expect first.then(second)
+    == Need.any_of([disk.plus(tape), huge.plus(disk).plus(disk), huge.plus(tape).plus(tape)])
+}

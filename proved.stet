@@ -17,3 +17,17 @@ pub proof fn remaining_is_exact(need: Requirement<Text>, held: Bundle<Text>, add
     need.remaining(held).is_met_by(added) == need.is_met_by(total)
   }
 }
+
+pub proof fn then_is_met_by_two_shares(
+  a: Requirement<Text>,
+  b: Requirement<Text>,
+  held: Bundle<Text>,
+) {
+  claim if a.then(b) returns combined {
+    combined.is_met_by(held) == any first: Bundle<Text> {
+      any second: Bundle<Text> {
+        a.is_met_by(first) and b.is_met_by(second) and held.contains_sum(first, second)
+      }
+    }
+  }
+}

@@ -26,8 +26,8 @@ fn all_points_up_to(top: Point) -> List<Point> {
   all
 }
 
-// This goes past any stated amount.
-fn world() -> List<Point> { all_points_up_to(Point { cpu: 4, ram: 4, gpu: 4 }) }
+// This goes past the sum of any two stated amounts.
+fn world() -> List<Point> { all_points_up_to(Point { cpu: 7, ram: 7, gpu: 7 }) }
 
 fn is_enough(stated: Stated, held: Point) -> Bool {
   stated.any(((cpu, ram, gpu)) => held.cpu >= cpu and held.ram >= ram and held.gpu >= gpu)
@@ -35,6 +35,10 @@ fn is_enough(stated: Stated, held: Point) -> Bool {
 
 fn Point.plus(self, other: Point) -> Point {
   Point { cpu: @cpu + other.cpu, ram: @ram + other.ram, gpu: @gpu + other.gpu }
+}
+
+fn Point.minus(self, other: Point) -> Point {
+  Point { cpu: @cpu - other.cpu, ram: @ram - other.ram, gpu: @gpu - other.gpu }
 }
 
 fn bundle_of(point: Point) -> Bundle<Resource> {
@@ -80,6 +84,13 @@ test "either" (a: Stated, b: Stated) {
 test "both" (a: Stated, b: Stated) {
   combined = requirement_of(a).both(requirement_of(b))
   expect agrees(combined, held => is_enough(a, held) and is_enough(b, held))
+}
+
+test "then" (a: Stated, b: Stated) {
+  combined = requirement_of(a).then(requirement_of(b))
+  expect agrees(combined, held => {
+    all_points_up_to(held).any(share => is_enough(a, share) and is_enough(b, held.minus(share)))
+  })
 }
 
 test "remaining" (a: Stated, cpu: Few, ram: Few, gpu: Few) {
