@@ -3,9 +3,11 @@
 pub module
 
 import ./bundle
+import ./ceiling { any_allows, any_contains, are_distinct_maximums, highest_below }
 
 pub type Amount = bundle.Amount
 pub type Bundle<K: Key + Copy + Owned> = bundle.Bundle<K>
+pub type Ceiling<K: Key + Copy + Owned> = ceiling.Ceiling<K>
 pub type AmountError<K: Owned> = bundle.AmountError<K>
 
 // Holdings meet a requirement if they contain one of its bundles. The order of the bundles means
@@ -201,6 +203,20 @@ pub fn Requirement.remaining(self, holdings: Bundle<K>) -> Requirement<K> {
   }
 
   Requirement.any_of(@minimums.map(bundle => bundle.without(holdings)))
+}
+
+// The largest holdings that still fall short, in no particular order. Each is a ceiling, since it
+// may have any amount of most keys. A free requirement has none.
+pub fn Requirement.largest_insufficient(self) -> List<Ceiling<K>> {
+  claim every holdings: Bundle<K> { any_allows(result, holdings) == not @is_met_by(holdings) }
+  claim are_distinct_maximums(result)
+
+  // Every ceiling that's too low is within a listed one, so no listed one could be higher.
+  claim every other: Ceiling<K> {
+    any_contains(result, other) == not any bundle in @bundles() { other.allows(bundle) }
+  }
+
+  highest_below(@minimums)
 }
 
 // Adds each bundle to each of the other's, and leaves out the sums that are too large to store.

@@ -95,3 +95,23 @@ test "a sum that's too large doesn't matter if it isn't a minimum" {
   expect first.then(second)
     == Need.any_of([disk.plus(tape), huge.plus(disk).plus(disk), huge.plus(tape).plus(tape)])
 }
+
+test "the largest insufficient holdings are one short of every bundle" {
+  ceilings = job().largest_insufficient()
+  expect ceilings.map(listed => "{listed}").sorted()
+    == [`at most {small: 3, large: 0}`, `at most {small: 3, license: 0}`]
+
+  hoard = Stock.of([("small", 3), ("large", Int.max_value()), ("desk", Int.max_value())])
+  expect ceilings.count(listed => listed.allows(hoard)) == 1
+}
+
+test "nothing falls short of the free requirement, and anything does of the impossible one" {
+  expect Need.free().largest_insufficient().is_empty()
+  expect "{Need.impossible().largest_insufficient()}" == "[anything]"
+}
+
+test "the largest amount has a limit just below it" {
+  ceilings = Need.at_least(small(Int.max_value())).largest_insufficient()
+  expect ceilings.map(listed => listed.limit("small")) == [some(Int.max_value() - 1)]
+  expect ceilings[0].limit("large") is none
+}

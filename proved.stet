@@ -1,6 +1,6 @@
 // Laws that compare several calls. This file is only here for its proofs, and can't be imported.
 
-import ./enough { Bundle, Requirement }
+import ./enough { Bundle, Ceiling, Requirement }
 
 pub proof fn more_is_still_enough(need: Requirement<Text>, less: Bundle<Text>, more: Bundle<Text>) {
   require every key: Text { more.amount(key) >= less.amount(key) }
@@ -27,6 +27,17 @@ pub proof fn then_is_met_by_two_shares(
     combined.is_met_by(held) == any first: Bundle<Text> {
       any second: Bundle<Text> {
         a.is_met_by(first) and b.is_met_by(second) and held.contains_sum(first, second)
+      }
+    }
+  }
+}
+
+// Raising or removing any of a listed ceiling's limits lets in holdings that are enough.
+pub proof fn no_ceiling_could_be_higher(need: Requirement<Text>, higher: Ceiling<Text>) {
+  claim if need.largest_insufficient() returns ceilings {
+    every listed in ceilings {
+      if higher.contains(listed) and not listed.contains(higher) {
+        any bundle in need.bundles() { higher.allows(bundle) }
       }
     }
   }

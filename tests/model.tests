@@ -1,10 +1,13 @@
 // Compares the package with the words of SPEC.md, by trying all the holdings in a small world. The
 // model keeps its bundles as they were stated, and calls nothing of the package's.
 
-import enough { Bundle, Requirement }
+import enough { Bundle, Ceiling, Requirement }
 
 // A variant has no order, so this also shows that keys don't need one.
 type Resource = cpu | ram | gpu
+
+// This is more than the sum of any two stated amounts, so it's as good as unlimited.
+const plenty = 7
 
 type Few = Int where 0 <= it <= 3
 type Stated = List<(Few, Few, Few)> where it.size <= 6
@@ -26,8 +29,9 @@ fn all_points_up_to(top: Point) -> List<Point> {
   all
 }
 
-// This goes past the sum of any two stated amounts.
-fn world() -> List<Point> { all_points_up_to(Point { cpu: 7, ram: 7, gpu: 7 }) }
+fn world() -> List<Point> {
+  all_points_up_to(Point { cpu: plenty, ram: plenty, gpu: plenty })
+}
 
 fn is_enough(stated: Stated, held: Point) -> Bool {
   stated.any(((cpu, ram, gpu)) => held.cpu >= cpu and held.ram >= ram and held.gpu >= gpu)
@@ -55,6 +59,22 @@ fn one_less(point: Point) -> List<Point> {
   if point.ram > 0 { less.push(Point { ..point, ram: point.ram - 1 }) }
   if point.gpu > 0 { less.push(Point { ..point, gpu: point.gpu - 1 }) }
   less
+}
+
+fn one_more(point: Point) -> List<Point> {
+  var more = List<Point>()
+  if point.cpu < plenty { more.push(Point { ..point, cpu: point.cpu + 1 }) }
+  if point.ram < plenty { more.push(Point { ..point, ram: point.ram + 1 }) }
+  if point.gpu < plenty { more.push(Point { ..point, gpu: point.gpu + 1 }) }
+  more
+}
+
+fn top_of(ceiling: Ceiling<Resource>) -> Point {
+  Point {
+    cpu: ceiling.limit(:cpu) else plenty,
+    ram: ceiling.limit(:ram) else plenty,
+    gpu: ceiling.limit(:gpu) else plenty,
+  }
 }
 
 // Whether the requirement is met by just the holdings that the model accepts, and lists just those
@@ -97,4 +117,16 @@ test "remaining" (a: Stated, cpu: Few, ram: Few, gpu: Few) {
   held = Point { cpu, ram, gpu }
   missing = requirement_of(a).remaining(bundle_of(held))
   expect agrees(missing, addition => is_enough(a, held.plus(addition)))
+}
+
+test "largest_insufficient" (a: Stated) {
+  ceilings = requirement_of(a).largest_insufficient()
+  largest = world().filter(held => {
+    not is_enough(a, held) and one_more(held).all(more => is_enough(a, more))
+  })
+
+  expect ceilings.size == largest.size and Set.of(ceilings.map(top_of)) == Set.of(largest)
+  for held in world() {
+    expect ceilings.any(ceiling => ceiling.allows(bundle_of(held))) == not is_enough(a, held)
+  }
 }

@@ -1,0 +1,190 @@
+// Upper limits on resources, which describe holdings that fall short.
+
+import ./bundle { Amount, Bundle }
+
+// A key that isn't listed is unlimited, since no amount of it would help. That's the opposite of a
+// bundle, so here a limit of zero is stored.
+pub type Ceiling<K: Key + Copy + Owned> { pub readonly limits: Map<K, Amount> }
+
+Ceiling is Equal
+
+Ceiling<K: Key + Copy + Owned + Shown> is Shown {
+  fn text(self) -> Text {
+    if @limits.is_empty() { return "anything" }
+    "at most \{{@limits.map((key, limit) => "{key}: {limit}").join(", ")}}"
+  }
+}
+
+// Returns none if the key is unlimited.
+pub fn Ceiling.limit(self, key: K) -> Amount? { @limits.get(key) }
+
+// Whether the holdings are within every limit.
+pub fn Ceiling.allows(self, holdings: Bundle<K>) -> Bool {
+  claim result == every key: K {
+    if @limit(key) is some(limit) { holdings.amount(key) <= limit }
+  }
+
+  holdings.amounts.all((key, amount) => not (@limit(key) is some(limit) and amount > limit))
+}
+
+// Whether this ceiling is at least as high as the other for every key.
+pub fn Ceiling.contains(self, other: Ceiling<K>) -> Bool {
+  claim result == every key: K {
+    if @limit(key) is some(limit) { other.limit(key) is some(lower) and lower <= limit }
+  }
+
+  @limits.all((key, limit) => other.limit(key) is some(lower) and lower <= limit)
+}
+
+// Returns the highest ceilings that allow none of these bundles.
+pub fn highest_below<K: Key + Copy + Owned>(bundles: [Bundle<K>]) -> List<Ceiling<K>> {
+  claim are_distinct_maximums(result)
+  claim every holdings: Bundle<K> {
+    any_allows(result, holdings) == every bundle in bundles { not holdings.contains(bundle) }
+  }
+
+  claim every ceiling: Ceiling<K> {
+    any_contains(result, ceiling) == every bundle in bundles { not ceiling.allows(bundle) }
+  }
+
+  var ceilings: List<Ceiling<K>> = [Ceiling { limits: Map() }]
+  for at, bundle in bundles {
+    invariant are_distinct_maximums(ceilings)
+    invariant every holdings: Bundle<K> {
+      any_allows(ceilings, holdings) == every done in bundles[..at] { not holdings.contains(done) }
+    }
+
+    invariant every ceiling: Ceiling<K> {
+      any_contains(ceilings, ceiling) == every done in bundles[..at] { not ceiling.allows(done) }
+    }
+
+    rule_out(edit ceilings, bundle)
+  }
+
+  ceilings
+}
+
+// Lowers the ceilings just enough that none allows the bundle.
+fn rule_out<K: Key + Copy + Owned>(edit ceilings: List<Ceiling<K>>, bundle: Bundle<K>) {
+  proved require are_distinct_maximums(ceilings)
+  claim are_distinct_maximums(ceilings)
+  claim every holdings: Bundle<K> {
+    any_allows(ceilings, holdings)
+      == (any_allows(old ceilings, holdings) and not holdings.contains(bundle))
+  }
+
+  claim every other: Ceiling<K> {
+    any_contains(ceilings, other)
+      == (any_contains(old ceilings, other) and not other.allows(bundle))
+  }
+
+  too_high = ceilings.filter(ceiling => ceiling.allows(bundle))
+  ceilings.retain(ceiling => not ceiling.allows(bundle))
+  spec kept = ceilings
+  for at, ceiling in too_high {
+    invariant are_distinct_maximums(ceilings)
+    invariant every holdings: Bundle<K> {
+      any_allows(ceilings, holdings)
+        == (any_allows(kept, holdings)
+          or (any_allows(too_high[..at], holdings) and not holdings.contains(bundle)))
+    }
+
+    invariant every other: Ceiling<K> {
+      any_contains(ceilings, other)
+        == (any_contains(kept, other)
+          or (any_contains(too_high[..at], other) and not other.allows(bundle)))
+    }
+
+    add_lowered(edit ceilings, ceiling, bundle)
+  }
+}
+
+// Adds each way to lower a ceiling below a bundle, which is to be one short of one of its keys.
+fn add_lowered<K: Key + Copy + Owned>(
+  edit ceilings: List<Ceiling<K>>,
+  high: Ceiling<K>,
+  bundle: Bundle<K>,
+) {
+  proved require are_distinct_maximums(ceilings), high.allows(bundle)
+  claim are_distinct_maximums(ceilings)
+  claim every holdings: Bundle<K> {
+    any_allows(ceilings, holdings)
+      == (any_allows(old ceilings, holdings)
+        or (high.allows(holdings) and not holdings.contains(bundle)))
+  }
+
+  claim every other: Ceiling<K> {
+    any_contains(ceilings, other)
+      == (any_contains(old ceilings, other) or (high.contains(other) and not other.allows(bundle)))
+  }
+
+  for key, amount in bundle.amounts {
+    invariant are_distinct_maximums(ceilings)
+    invariant every holdings: Bundle<K> {
+      any_allows(ceilings, holdings)
+        == (any_allows(old ceilings, holdings)
+          or (high.allows(holdings) and any done, needed in bundle.amounts {
+            not _rest.has(done) and holdings.amount(done) < needed
+          }))
+    }
+
+    invariant every other: Ceiling<K> {
+      any_contains(ceilings, other)
+        == (any_contains(old ceilings, other)
+          or (high.contains(other) and any done, needed in bundle.amounts {
+            not _rest.has(done) and other.limit(done) is some(limit) and limit < needed
+          }))
+    }
+
+    add_if_highest(edit ceilings, high.lowered(key, amount - 1))
+  }
+}
+
+fn Ceiling.lowered(self, key: K, limit: Amount) -> Ceiling<K> {
+  proved require if @limit(key) is some(higher) { limit <= higher }
+  claim every holdings: Bundle<K> {
+    result.allows(holdings) == (@allows(holdings) and holdings.amount(key) <= limit)
+  }
+
+  claim every other: Ceiling<K> {
+    result.contains(other)
+      == (@contains(other) and other.limit(key) is some(lower) and lower <= limit)
+  }
+
+  var limits = copy @limits
+  limits[key] = limit
+  Ceiling { limits }
+}
+
+fn add_if_highest<K: Key + Copy + Owned>(edit ceilings: List<Ceiling<K>>, take added: Ceiling<K>) {
+  proved require are_distinct_maximums(ceilings)
+  claim are_distinct_maximums(ceilings)
+  claim every holdings: Bundle<K> {
+    any_allows(ceilings, holdings)
+      == (any_allows(old ceilings, holdings) or (old added).allows(holdings))
+  }
+
+  claim every other: Ceiling<K> {
+    any_contains(ceilings, other)
+      == (any_contains(old ceilings, other) or (old added).contains(other))
+  }
+
+  if ceilings.any(listed => listed.contains(added)) { return }
+  ceilings.retain(listed => not added.contains(listed))
+  ceilings.push(added)
+}
+
+pub spec fn any_allows<K: Key + Copy + Owned>(ceilings: [Ceiling<K>], holdings: Bundle<K>) -> Bool {
+  any ceiling in ceilings { ceiling.allows(holdings) }
+}
+
+pub spec fn any_contains<K: Key + Copy + Owned>(ceilings: [Ceiling<K>], other: Ceiling<K>) -> Bool {
+  any ceiling in ceilings { ceiling.contains(other) }
+}
+
+// Whether no listed ceiling contains another.
+pub spec fn are_distinct_maximums<K: Key + Copy + Owned>(ceilings: [Ceiling<K>]) -> Bool {
+  every i, ceiling in ceilings {
+    every j, other in ceilings { i == j or not ceiling.contains(other) }
+  }
+}
