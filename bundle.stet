@@ -34,8 +34,21 @@ pub fn Bundle.empty() -> Bundle<K> {
 
 // Makes a bundle from keys and their amounts. If a key is repeated, its amounts are added up.
 pub fn Bundle.of(pairs: [(K, Int)]) -> Bundle<K> fails AmountError<K> {
+  claim if succeeds {
+    every key: K { result.amount(key) == stated_total(pairs, key) }
+  }
+
+  claim if every pair in pairs { pair.1 >= 0 } {
+    fails == any key: K { stated_total(pairs, key) > Int.max_value() }
+  } else {
+    fails
+  }
+
   var bundle = Bundle<K>.empty()
-  for (key, amount) in pairs {
+  for at, (key, amount) in pairs {
+    invariant every done in pairs[..at] { done.1 >= 0 }
+    invariant every other: K { bundle.amount(other) == stated_total(pairs[..at], other) }
+
     if amount < 0 { fail :negative(key) }
     bundle.add(key, amount)
   }
@@ -102,4 +115,8 @@ fn Bundle.add(edit self, key: K, amount: Amount) fails AmountError<K> {
 // Whether this bundle has room for two others side by side. The sums here are exact.
 pub spec fn Bundle.contains_sum(self, first: Bundle<K>, second: Bundle<K>) -> Bool {
   every key: K { @amount(key) >= first.amount(key) + second.amount(key) }
+}
+
+spec fn stated_total<K: Key + Copy + Owned>(pairs: [(K, Int)], key: K) -> Int {
+  pairs.sum(pair => if pair.0 == key { pair.1 } else { 0 })
 }
