@@ -2,6 +2,8 @@
 
 pub module
 
+must only panic explicitly
+
 import ./bundle
 import ./ceiling { any_allows, any_contains, are_distinct_maximums, highest_below }
 

@@ -42,3 +42,11 @@ pub proof fn no_ceiling_could_be_higher(need: Requirement<Text>, higher: Ceiling
     }
   }
 }
+
+// A generic function is proved for the types that it's called with, so this calls each with Text.
+pub fn use_text_keys(pairs: [(Text, Int)], a: Requirement<Text>, b: Requirement<Text>) {
+  held = Bundle.of(pairs)
+  _ = (Requirement.at_least(held), Requirement<Text>.free())
+  _ = (a.is_free(), a.is_impossible(), a.implies(b))
+  _ = (a.either(b), a.both(b), a.then(b), a.remaining(held), a.largest_insufficient())
+}
