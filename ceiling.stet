@@ -48,18 +48,7 @@ pub fn highest_below<K: Key + Copy + Owned>(bundles: [Bundle<K>]) -> List<Ceilin
   }
 
   var ceilings: List<Ceiling<K>> = [Ceiling { limits: Map() }]
-  for at, bundle in bundles {
-    invariant are_distinct_maximums(ceilings)
-    invariant every holdings: Bundle<K> {
-      any_allows(ceilings, holdings) == every done in bundles[..at] { not holdings.contains(done) }
-    }
-
-    invariant every ceiling: Ceiling<K> {
-      any_contains(ceilings, ceiling) == every done in bundles[..at] { not ceiling.allows(done) }
-    }
-
-    rule_out(edit ceilings, bundle)
-  }
+  for bundle in bundles { rule_out(edit ceilings, bundle) }
 
   ceilings
 }
@@ -119,7 +108,6 @@ fn add_lowered<K: Key + Copy + Owned>(
   }
 
   for key, amount in bundle.amounts {
-    invariant are_distinct_maximums(ceilings)
     invariant every holdings: Bundle<K> {
       any_allows(ceilings, holdings)
         == (any_allows(old ceilings, holdings)

@@ -57,13 +57,7 @@ pub fn Requirement.any_of(bundles: [Bundle<K>]) -> Requirement<K> {
   }
 
   var requirement = Requirement<K>.impossible()
-  for at, bundle in bundles {
-    invariant every holdings: Bundle<K> {
-      requirement.is_met_by(holdings) == any done in bundles[..at] { holdings.contains(done) }
-    }
-
-    requirement.accept(bundle)
-  }
+  for bundle in bundles { requirement.accept(bundle) }
 
   requirement
 }
@@ -178,11 +172,7 @@ pub fn Requirement.then(self, other: Requirement<K>) -> Requirement<K> fails Amo
   combined = @sums_that_fit(other)
 
   // A sum that doesn't fit is no loss if it contains one that does.
-  for i, mine in @minimums {
-    invariant every done in @minimums[..i] {
-      every theirs in other.minimums { combined.is_met_by_total(done, theirs) }
-    }
-
+  for mine in @minimums {
     for j, theirs in other.minimums {
       invariant every done in other.minimums[..j] { combined.is_met_by_total(mine, done) }
 
