@@ -60,4 +60,6 @@ Amounts run from 0 to the largest Int. `Bundle.of` fails with `AmountError.negat
 - Holdings fall short exactly when a listed ceiling allows them. No listed ceiling contains another, and any higher one allows holdings that are enough.
 - `Bundle.of`, `plus`, `without` and `union` give exact amounts. The first two fail only for an amount that's negative or too large.
 
-The proofs are checked with Text keys. They cover calls that return, so not running out of memory. Variant and Int keys are tested: the first against a brute-force model, and the second on thousands of bundles. Printing, `==` on bundles, and which key an error names are only tested.
+The proofs cover calls that return, so not running out of memory. They're checked for Text keys, and not for all key types at once. Variant keys are also tested against a brute-force model, and Int keys on thousands of bundles.
+
+The lookups `amount` and `limit`, in whose terms the claims are written, are only tested. So are printing, `==` on bundles, and which key an error names.
