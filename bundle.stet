@@ -57,9 +57,17 @@ pub fn Bundle.of(pairs: [(K, Int)]) -> Bundle<K> fails AmountError<K> {
 }
 
 // Returns 0 for a key that the bundle doesn't have.
-pub fn Bundle.amount(self, key: K) -> Amount { @amounts.get(key) else 0 }
+pub fn Bundle.amount(self, key: K) -> Amount {
+  claim if @amounts.has(key) { result == @amounts[key] } else { result == 0 }
 
-pub fn Bundle.is_empty(self) -> Bool { @amounts.is_empty() }
+  @amounts.get(key) else 0
+}
+
+pub fn Bundle.is_empty(self) -> Bool {
+  claim result == every key: K { @amount(key) == 0 }
+
+  @amounts.is_empty()
+}
 
 // Whether this bundle has at least as much of everything as the other.
 pub fn Bundle.contains(self, other: Bundle<K>) -> Bool {

@@ -4,6 +4,19 @@ test "zeros and the order of the keys make no difference" {
   expect Bundle<Text>.of([("gpu", 0)]) == Bundle<Text>.empty()
 }
 
+test "bundles differ if any key or amount does" {
+  bundle = Bundle<Text>.of([("cpu", 2)])
+  expect bundle != Bundle<Text>.of([("cpu", 3)]) and bundle != Bundle<Text>.of([("gpu", 2)])
+  expect bundle != Bundle<Text>.of([("cpu", 2), ("ram", 1)]) and bundle != Bundle<Text>.empty()
+}
+
+test "a bundle is empty only if it has none of anything" {
+  one = Bundle<Text>.of([("cpu", 1)])
+  expect not one.is_empty() and not Bundle<Text>.of([("cpu", 1), ("ram", 8)]).is_empty()
+  expect Bundle<Text>.empty().is_empty() and Bundle<Text>.of([("cpu", 0)]).is_empty()
+  expect one.without(one).is_empty()
+}
+
 test "a repeated key adds up, and a missing one is zero" {
   bundle = Bundle<Text>.of([("cpu", 2), ("ram", 8), ("cpu", 3)])
   expect bundle.amount("cpu") == 5 and bundle.amount("ram") == 8 and bundle.amount("gpu") == 0

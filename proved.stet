@@ -8,8 +8,35 @@ pub proof fn more_is_still_enough(need: Requirement<Text>, less: Bundle<Text>, m
   claim if need.is_met_by(less) { need.is_met_by(more) }
 }
 
+// Requirement claims this of its private list. Here it's claimed of the list that callers get.
+pub proof fn no_listed_bundle_contains_another(need: Requirement<Text>) {
+  claim every i, bundle in need.bundles() {
+    every j, other in need.bundles() { i == j or not bundle.contains(other) }
+  }
+}
+
 pub proof fn equal_means_equivalent(a: Requirement<Text>, b: Requirement<Text>) {
   claim (a == b) == every holdings: Bundle<Text> { a.is_met_by(holdings) == b.is_met_by(holdings) }
+}
+
+pub proof fn equal_bundles_have_the_same_amounts(a: Bundle<Text>, b: Bundle<Text>) {
+  claim (a == b) == every key: Text { a.amount(key) == b.amount(key) }
+}
+
+// However a requirement was arrived at, its callers see the same bundles.
+pub proof fn equal_means_same_bundles(a: Requirement<Text>, b: Requirement<Text>) {
+  require a == b
+
+  claim every bundle in a.bundles() {
+    any other in b.bundles() { bundle == other }
+  } by {
+    prove b.is_met_by(bundle)
+    if b.bundles().first_where(other => bundle.contains(other)) is some(other) {
+      prove a.is_met_by(other)
+      prove other.contains(bundle)
+      equal_bundles_have_the_same_amounts(bundle, other)
+    }
+  }
 }
 
 pub proof fn remaining_is_exact(need: Requirement<Text>, held: Bundle<Text>, added: Bundle<Text>) {
@@ -47,6 +74,6 @@ pub proof fn no_ceiling_could_be_higher(need: Requirement<Text>, higher: Ceiling
 pub fn use_text_keys(pairs: [(Text, Int)], a: Requirement<Text>, b: Requirement<Text>) {
   held = Bundle.of(pairs)
   _ = (Requirement.at_least(held), Requirement<Text>.free())
-  _ = (a.is_free(), a.is_impossible(), a.implies(b))
+  _ = (held.is_empty(), a.is_free(), a.is_impossible(), a.implies(b))
   _ = (a.either(b), a.both(b), a.then(b), a.remaining(held), a.largest_insufficient())
 }
