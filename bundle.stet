@@ -32,7 +32,8 @@ pub fn Bundle.empty() -> Bundle<K> {
   Bundle { amounts: Map() }
 }
 
-// Makes a bundle from keys and their amounts. If a key is repeated, its amounts are added up.
+// Makes a bundle from keys and their amounts. If a key is repeated, its amounts are added up. If
+// several pairs have to be refused, it fails for the first.
 pub fn Bundle.of(pairs: [(K, Int)]) -> Bundle<K> fails AmountError<K> {
   claim if succeeds {
     every key: K { result.amount(key) == stated_total(pairs, key) }
@@ -42,6 +43,18 @@ pub fn Bundle.of(pairs: [(K, Int)]) -> Bundle<K> fails AmountError<K> {
     fails == any key: K { stated_total(pairs, key) > Int.max_value() }
   } else {
     fails
+  }
+
+  claim if fails :negative(key) {
+    any at, pair in pairs { are_valid(pairs[..at]) and pair.0 == key and pair.1 < 0 }
+  }
+
+  claim if fails :too_large(key) {
+    any at, pair in pairs {
+      are_valid(pairs[..at])
+        and pair.0 == key
+        and stated_total(pairs[..at], key) + pair.1 > Int.max_value()
+    }
   }
 
   var bundle = Bundle<K>.empty()
@@ -79,6 +92,8 @@ pub fn Bundle.contains(self, other: Bundle<K>) -> Bool {
 // Returns the two bundles put together.
 pub fn Bundle.plus(self, other: Bundle<K>) -> Bundle<K> fails AmountError<K> {
   claim fails == any key: K { @amount(key) + other.amount(key) > Int.max_value() }
+  claim never fails :negative(_)
+  claim if fails :too_large(key) { @amount(key) + other.amount(key) > Int.max_value() }
   claim if succeeds {
     every key: K { result.amount(key) == @amount(key) + other.amount(key) }
   }
@@ -127,4 +142,11 @@ pub spec fn Bundle.contains_sum(self, first: Bundle<K>, second: Bundle<K>) -> Bo
 
 spec fn stated_total<K: Key + Copy + Owned>(pairs: [(K, Int)], key: K) -> Int {
   pairs.sum(pair => if pair.0 == key { pair.1 } else { 0 })
+}
+
+// Whether none of these pairs has to be refused.
+spec fn are_valid<K: Key + Copy + Owned>(pairs: [(K, Int)]) -> Bool {
+  every pair in pairs {
+    pair.1 >= 0 and stated_total(pairs, pair.0) <= Int.max_value()
+  }
 }

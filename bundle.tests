@@ -26,6 +26,26 @@ test "a negative amount is refused, even if the total isn't negative" {
   expect Bundle<Text>.of([("cpu", 2), ("cpu", -1)]) fails :negative("cpu")
 }
 
+test "any amount below 0 is refused as negative" {
+  amount = each(-1, -2, -1000, Int.min_value() + 1, Int.min_value())
+  expect Bundle<Text>.of([("cpu", 1), ("ram", amount), ("gpu", 1)]) fails :negative("ram")
+}
+
+test "the first pair that has to be refused is the one that's reported" {
+  most = Int.max_value()
+  expect Bundle<Text>.of([("cpu", -1), ("ram", -1)]) fails :negative("cpu")
+  expect Bundle<Text>.of([("cpu", most), ("ram", -1), ("cpu", 1)]) fails :negative("ram")
+  expect Bundle<Text>.of([("cpu", most), ("cpu", 1), ("ram", -1)]) fails :too_large("cpu")
+  expect Bundle<Text>.of([("cpu", most), ("ram", most), ("ram", 1), ("cpu", 1)]) fails :too_large(
+    "ram"
+  )
+}
+
+test "plus names the key whose sum is too large" {
+  held = Bundle<Text>.of([("cpu", 1), ("ram", Int.max_value()), ("gpu", 1)])
+  expect held.plus(held) fails :too_large("ram")
+}
+
 test "amounts add up to the largest Int, and no further" {
   one = Bundle<Text>.of([("cpu", 1)])
   most = Bundle<Text>.of([("cpu", Int.max_value() - 1)]).plus(one)
