@@ -140,6 +140,17 @@ pub spec fn Bundle.contains_sum(self, first: Bundle<K>, second: Bundle<K>) -> Bo
   every key: K { @amount(key) >= first.amount(key) + second.amount(key) }
 }
 
+// A bundle with one key. It's only for proofs, which can't assume that `Bundle.of` returns. It
+// isn't a spec function, since those can't build a Map.
+pub fn holding_only<K: Key + Copy + Owned>(key: K, amount: Amount) -> Bundle<K> {
+  require amount > 0
+  claim never panics
+
+  var amounts = Map<K, Amount>()
+  amounts[key] = amount
+  Bundle { amounts }
+}
+
 spec fn stated_total<K: Key + Copy + Owned>(pairs: [(K, Int)], key: K) -> Int {
   pairs.sum(pair => if pair.0 == key { pair.1 } else { 0 })
 }

@@ -5,6 +5,8 @@ import ./bundle { Amount, Bundle }
 // A key that isn't listed is unlimited, since no amount of it would help. That's the opposite of a
 // bundle, so here a limit of zero is stored.
 pub type Ceiling<K: Key + Copy + Owned> { pub readonly limits: Map<K, Amount> }
+  // A limit of the largest Int would be a second way to say unlimited, and `==` would be wrong.
+  claim every _, limit in @limits { limit < Int.max_value() }
 
 Ceiling is Equal
 
@@ -133,7 +135,7 @@ fn add_lowered<K: Key + Copy + Owned>(
 }
 
 fn Ceiling.lowered(self, key: K, limit: Amount) -> Ceiling<K> {
-  proved require if @limit(key) is some(higher) { limit <= higher }
+  proved require if @limit(key) is some(higher) { limit <= higher } else { limit < Int.max_value() }
   claim every holdings: Bundle<K> {
     result.allows(holdings) == (@allows(holdings) and holdings.amount(key) <= limit)
   }

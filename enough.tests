@@ -115,3 +115,38 @@ test "the largest amount has a limit just below it" {
   expect ceilings.map(listed => listed.limit("small")) == [some(Int.max_value() - 1)]
   expect ceilings[0].limit("large") is none
 }
+
+// The only ceiling of a requirement that any one of these amounts meets by itself.
+fn one_short_of(pairs: [(Text, Int)]) -> Ceiling<Text> {
+  [only] = Need.any_of(pairs.map(pair => Stock.of([pair]))).largest_insufficient() else {
+    panic("there should be one ceiling")
+  }
+
+  only
+}
+
+test "ceilings are equal if their limits are, in any order" {
+  listed = one_short_of([("small", 4), ("large", 1)])
+  expect listed == one_short_of([("large", 1), ("small", 4)])
+  expect listed != one_short_of([("small", 4), ("large", 2)])
+  expect listed != one_short_of([("small", 4), ("license", 1)])
+
+  // A limit of zero isn't the same as no limit.
+  expect listed != one_short_of([("small", 4)]) and one_short_of([("small", 4)]) != listed
+}
+
+test "a ceiling contains those that are no higher for any key" {
+  listed = one_short_of([("small", 4), ("large", 2)])
+  lower = one_short_of([("small", 3), ("large", 2)])
+  crossed = one_short_of([("small", 5), ("large", 1)])
+  expect listed.contains(listed)
+  expect listed.contains(lower) and not lower.contains(listed)
+  expect not listed.contains(crossed) and not crossed.contains(listed)
+}
+
+test "no limit is higher than any limit" {
+  unlimited = one_short_of([])
+  limited = one_short_of([("small", each(1, 4, Int.max_value()))])
+  expect unlimited.contains(limited) and not limited.contains(unlimited)
+  expect unlimited != limited
+}

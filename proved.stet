@@ -1,5 +1,6 @@
 // Laws that compare several calls. This file is only here for its proofs, and can't be imported.
 
+import ./bundle { holding_only }
 import ./enough { Bundle, Ceiling, Requirement }
 
 pub proof fn more_is_still_enough(need: Requirement<Text>, less: Bundle<Text>, more: Bundle<Text>) {
@@ -57,6 +58,30 @@ pub proof fn then_is_met_by_two_shares(
       }
     }
   }
+}
+
+pub proof fn a_higher_ceiling_allows_more(high: Ceiling<Text>, low: Ceiling<Text>) {
+  claim high.contains(low) == every held: Bundle<Text> {
+    if low.allows(held) { high.allows(held) }
+  }
+
+  // Holdings that are one over a limit tell the two apart.
+  prove every key, limit in high.limits {
+    (low.limit(key) is some(lower) and lower <= limit)
+      or any held: Bundle<Text> { low.allows(held) and not high.allows(held) }
+  } by {
+    spec over = holding_only(key, limit + 1)
+    prove over.amount(key) == limit + 1
+    prove not high.allows(over)
+    prove low.allows(over) or (low.limit(key) is some(lower) and lower <= limit)
+  }
+}
+
+pub proof fn equal_ceilings_allow_the_same(a: Ceiling<Text>, b: Ceiling<Text>) {
+  claim (a == b) == every held: Bundle<Text> { a.allows(held) == b.allows(held) }
+
+  a_higher_ceiling_allows_more(a, b)
+  a_higher_ceiling_allows_more(b, a)
 }
 
 // Raising or removing any of a listed ceiling's limits lets in holdings that are enough.

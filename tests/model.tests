@@ -130,3 +130,14 @@ test "largest_insufficient" (a: Stated) {
     expect ceilings.any(ceiling => ceiling.allows(bundle_of(held))) == not is_enough(a, held)
   }
 }
+
+test "comparisons of ceilings" (a: Stated, b: Stated) {
+  for first in requirement_of(a).largest_insufficient() {
+    for second in requirement_of(b).largest_insufficient() {
+      allowed = Set.of(all_points_up_to(top_of(first)))
+      others = Set.of(all_points_up_to(top_of(second)))
+      expect first.contains(second) == allowed.has_all(others)
+      expect (first == second) == (allowed == others)
+    }
+  }
+}
