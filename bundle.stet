@@ -130,6 +130,21 @@ pub fn Bundle.without(self, other: Bundle<K>) -> Bundle<K> {
   Bundle { amounts }
 }
 
+// Whether a and b together are within c and d together, even if those are too large to store.
+pub fn is_sum_within<K: Key + Copy + Owned>(
+  a: Bundle<K>,
+  b: Bundle<K>,
+  c: Bundle<K>,
+  d: Bundle<K>,
+) -> Bool {
+  claim result == every key: K {
+    a.amount(key) + b.amount(key) <= c.amount(key) + d.amount(key)
+  }
+
+  a.amounts.all((key, amount) => amount - c.amount(key) <= d.amount(key) - b.amount(key))
+    and b.amounts.all((key, amount) => amount - c.amount(key) <= d.amount(key) - a.amount(key))
+}
+
 fn Bundle.add(edit self, key: K, amount: Amount) fails AmountError<K> {
   total = @amount(key).checked_add(amount) else fail :too_large(key)
   if total > 0 { @amounts[key] = total }
@@ -138,6 +153,16 @@ fn Bundle.add(edit self, key: K, amount: Amount) fails AmountError<K> {
 // Whether this bundle has room for two others side by side. The sums here are exact.
 pub spec fn Bundle.contains_sum(self, first: Bundle<K>, second: Bundle<K>) -> Bool {
   every key: K { @amount(key) >= first.amount(key) + second.amount(key) }
+}
+
+// Whether a and b together are within c and d together, and have less of something.
+pub spec fn is_sum_less<K: Key + Copy + Owned>(
+  a: Bundle<K>,
+  b: Bundle<K>,
+  c: Bundle<K>,
+  d: Bundle<K>,
+) -> Bool {
+  is_sum_within(a, b, c, d) and not is_sum_within(c, d, a, b)
 }
 
 // A bundle with one key. It's only for proofs, which can't assume that `Bundle.of` returns. It

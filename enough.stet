@@ -4,7 +4,7 @@ pub module
 
 must only panic explicitly
 
-import ./bundle
+import ./bundle { is_sum_less, is_sum_within }
 import ./ceiling { any_allows, any_contains, are_distinct_maximums, highest_below }
 
 pub type Amount = bundle.Amount
@@ -148,7 +148,7 @@ pub fn Requirement.both(self, other: Requirement<K>) -> Requirement<K> {
 
 // The requirement to meet one and then the other from what's left. Each uses up its own resources,
 // so 4 machines and then 3 machines need 7. It fails only if one of the minimum bundles would have
-// an amount that's too large for an Int.
+// an amount that's too large for an Int, and it names that amount's key.
 pub fn Requirement.then(self, other: Requirement<K>) -> Requirement<K> fails AmountError<K> {
   claim if succeeds {
     every holdings: Bundle<K> {
@@ -169,17 +169,32 @@ pub fn Requirement.then(self, other: Requirement<K>) -> Requirement<K> fails Amo
     }
   }
 
+  claim never fails :negative(_)
+  claim if fails :too_large(key) {
+    any mine in @bundles() {
+      any theirs in other.bundles() {
+        @is_minimum_sum(other, mine, theirs)
+          and mine.amount(key) + theirs.amount(key) > Int.max_value()
+      }
+    }
+  }
+
   combined = @sums_that_fit(other)
 
   // A sum that doesn't fit is no loss if it contains one that does.
-  for mine in @minimums {
+  for i, mine in @minimums {
     for j, theirs in other.minimums {
       invariant every done in other.minimums[..j] { combined.is_met_by_total(mine, done) }
 
-      _ = mine.plus(theirs) catch error {
+      _ = mine.plus(theirs) catch _ {
         if combined.accepts_total(mine, theirs) { continue }
         prove @overflows_at(other, mine, theirs)
-        fail error
+
+        // This sum may be too large in a key where no minimum is. A minimum within it doesn't fit
+        // either, so adding that up fails with the right key.
+        (first, second) = @minimum_sum_within(other, i, j)
+        _ = @minimums[first].plus(other.minimums[second])
+        never
       }
     }
   }
@@ -239,6 +254,49 @@ fn Requirement.sums_that_fit(self, other: Requirement<K>) -> Requirement<K> {
   sums
 }
 
+// Given the positions of a bundle and of one of the other's, returns those of a pair whose sum is
+// within theirs, and is a minimum.
+fn Requirement.minimum_sum_within(self, other: Requirement<K>, i: Size, j: Size) -> (Size, Size) {
+  proved require i < @minimums.size, j < other.minimums.size
+  claim result.0 < @minimums.size and result.1 < other.minimums.size
+  claim is_sum_within(
+    @minimums[result.0],
+    other.minimums[result.1],
+    @minimums[i],
+    other.minimums[j],
+  )
+  claim @is_minimum_sum(other, @minimums[result.0], other.minimums[result.1])
+
+  // One pass is enough, since a sum that wasn't within the least so far isn't within a later one.
+  var first = i, second = j
+  for a, mine in @minimums {
+    invariant every done in @minimums[..a] {
+      every theirs in other.minimums {
+        not is_sum_less(done, theirs, @minimums[first], other.minimums[second])
+      }
+    }
+
+    for b, theirs in other.minimums {
+      invariant every done in @minimums[..a] {
+        every paired in other.minimums {
+          not is_sum_less(done, paired, @minimums[first], other.minimums[second])
+        }
+      }
+
+      invariant every done in other.minimums[..b] {
+        not is_sum_less(mine, done, @minimums[first], other.minimums[second])
+      }
+
+      if is_sum_within(mine, theirs, @minimums[first], other.minimums[second]) {
+        first = a
+        second = b
+      }
+    }
+  }
+
+  (first, second)
+}
+
 // This doesn't add the two, so it works even if their total is too large to store.
 fn Requirement.accepts_total(self, first: Bundle<K>, second: Bundle<K>) -> Bool {
   claim result == @is_met_by_total(first, second)
@@ -267,6 +325,18 @@ pub spec fn Requirement.is_met_by_total(self, first: Bundle<K>, second: Bundle<K
 // Whether these holdings can pay for the spent bundle, and still be enough.
 pub spec fn Requirement.is_met_after(self, spent: Bundle<K>, holdings: Bundle<K>) -> Bool {
   any bundle in @bundles() { holdings.contains_sum(spent, bundle) }
+}
+
+// Whether no bundle of this requirement and one of the other's add up to less than these two.
+pub spec fn Requirement.is_minimum_sum(
+  self,
+  other: Requirement<K>,
+  mine: Bundle<K>,
+  theirs: Bundle<K>,
+) -> Bool {
+  every first in @bundles() {
+    every second in other.bundles() { not is_sum_less(first, second, mine, theirs) }
+  }
 }
 
 // Whether the sum of two bundles contains no holdings that fit in Ints and are enough for this

@@ -96,6 +96,24 @@ test "a sum that's too large doesn't matter if it isn't a minimum" {
     == Need.any_of([disk.plus(tape), huge.plus(disk).plus(disk), huge.plus(tape).plus(tape)])
 }
 
+test "then names a key that's too large in a minimum bundle, and not just in some sum" {
+  most = Int.max_value()
+  first = [
+    Stock.of([("small", most), ("disk", 1), ("ram", most)]),
+    Stock.of([("tape", 1), ("ram", most)]),
+  ]
+
+  second = [
+    Stock.of([("small", most), ("tape", 1), ("ram", 1)]),
+    Stock.of([("disk", 1), ("ram", 1)]),
+  ]
+
+  // The sum of the first of each has too many small machines, but it contains that of the last two.
+  mine = Need.any_of(if each(false, true) { first.reversed() } else { first })
+  theirs = Need.any_of(if each(false, true) { second.reversed() } else { second })
+  expect mine.then(theirs) fails :too_large("ram")
+}
+
 test "the largest insufficient holdings are one short of every bundle" {
   ceilings = job().largest_insufficient()
   expect ceilings.map(listed => "{listed}").sorted()
