@@ -96,9 +96,30 @@ pub proof fn no_ceiling_could_be_higher(need: Requirement<Text>, higher: Ceiling
 }
 
 // A generic function is proved for the types that it's called with, so this calls each with Text.
-pub fn use_text_keys(pairs: [(Text, Int)], a: Requirement<Text>, b: Requirement<Text>) {
-  held = Bundle.of(pairs)
-  _ = (Requirement.at_least(held), Requirement<Text>.free())
-  _ = (held.is_empty(), a.is_free(), a.is_impossible(), a.implies(b))
-  _ = (a.either(b), a.both(b), a.then(b), a.remaining(held), a.largest_insufficient())
+// The other claims are about calls that return, so it also shows that none of them hangs or panics.
+pub fn use_text_keys(
+  pairs: [(Text, Int)],
+  held: Bundle<Text>,
+  other: Bundle<Text>,
+  a: Requirement<Text>,
+  b: Requirement<Text>,
+  high: Ceiling<Text>,
+  low: Ceiling<Text>,
+  key: Text,
+) {
+  claim terminates
+  claim never panics
+
+  _ = (Bundle<Text>.empty(), held.amount(key), held.is_empty(), held.contains(other), held == other)
+  _ = (held.union(other), held.without(other))
+  _ = (Requirement.at_least(held), Requirement.any_of([held, other]))
+  _ = (Requirement<Text>.free(), Requirement<Text>.impossible())
+  _ = (a.bundles(), a.is_met_by(held), a.is_free(), a.is_impossible(), a.implies(b), a == b)
+  _ = (a.either(b), a.both(b), a.remaining(held), a.largest_insufficient())
+  _ = (high.limit(key), high.allows(held), high.contains(low), high == low)
+
+  // Each failure is dropped, so that the next call is still made.
+  _ = Bundle.of(pairs) catch _ {}
+  _ = held.plus(other) catch _ {}
+  _ = a.then(b) catch _ {}
 }
