@@ -70,11 +70,7 @@ pub fn Bundle.of(pairs: [(K, Int)]) -> Bundle<K> fails AmountError<K> {
 }
 
 // Returns 0 for a key that the bundle doesn't have.
-pub fn Bundle.amount(self, key: K) -> Amount {
-  claim if @amounts.has(key) { result == @amounts[key] } else { result == 0 }
-
-  @amounts.get(key) else 0
-}
+pub fn Bundle.amount(self, key: K) -> Amount { @amounts.get(key) else 0 }
 
 pub fn Bundle.is_empty(self) -> Bool {
   claim result == every key: K { @amount(key) == 0 }

@@ -18,11 +18,7 @@ Ceiling<K: Key + Copy + Owned + Shown> is Shown {
 }
 
 // Returns none if the key is unlimited.
-pub fn Ceiling.limit(self, key: K) -> Amount? {
-  claim if @limits.has(key) { result == some(@limits[key]) } else { result is none }
-
-  @limits.get(key)
-}
+pub fn Ceiling.limit(self, key: K) -> Amount? { @limits.get(key) }
 
 // Whether the holdings are within every limit.
 pub fn Ceiling.allows(self, holdings: Bundle<K>) -> Bool {

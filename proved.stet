@@ -3,6 +3,20 @@
 import ./bundle { holding_only }
 import ./enough { Bundle, Ceiling, Requirement }
 
+// Every other claim is written in terms of these two lookups. Their claims are here and not on
+// them, where they'd slow down each of those proofs.
+pub proof fn amount_is_what_is_stored(bundle: Bundle<Text>, key: Text) {
+  claim bundle.amount(key) == if bundle.amounts.has(key) { bundle.amounts[key] } else { 0 }
+}
+
+pub proof fn limit_is_what_is_stored(ceiling: Ceiling<Text>, key: Text) {
+  claim if ceiling.limits.has(key) {
+    ceiling.limit(key) == some(ceiling.limits[key])
+  } else {
+    ceiling.limit(key) is none
+  }
+}
+
 pub proof fn more_is_still_enough(need: Requirement<Text>, less: Bundle<Text>, more: Bundle<Text>) {
   require every key: Text { more.amount(key) >= less.amount(key) }
 
