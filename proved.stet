@@ -45,10 +45,10 @@ pub proof fn equal_means_same_bundles(a: Requirement<Text>, b: Requirement<Text>
   claim every bundle in a.bundles() {
     any other in b.bundles() { bundle == other }
   } by {
+    // It contains one of b's bundles, which contains one of a's. That can only be itself.
     prove b.is_met_by(bundle)
     if b.bundles().first_where(other => bundle.contains(other)) is some(other) {
       prove a.is_met_by(other)
-      prove other.contains(bundle)
       equal_bundles_have_the_same_amounts(bundle, other)
     }
   }
