@@ -18,3 +18,9 @@
 5. Holdings fall short exactly when they fit under one of the largest insufficient holdings, and none
    of those could be any larger.
 6. An amount is never negative, and is never silently wrapped, capped or dropped.
+7. An error gives the true reason, and names a key that's at fault. For `then`, that's a key that's
+   too large in one of the answer's minimum bundles.
+
+## Other rules
+- If several of its pairs have to be refused, `Bundle.of` reports the first.
+- If several keys are too large, `plus` and `then` may name any one of them.

@@ -54,12 +54,18 @@ Amounts run from 0 to the largest Int. `Bundle.of` fails with `AmountError.negat
 
 ## What's proved
 - More of something never turns enough into too little.
-- No listed bundle contains another, and two requirements are equal exactly when the same holdings meet them.
-- `any_of`, `either`, `both` and `then` are met by exactly the holdings that the table says. `then` never drops a bundle for being too large, and fails only if a minimum bundle is.
+- No listed bundle contains another. Two requirements are equal exactly when the same holdings meet them, and then they list the same bundles.
+- `any_of`, `either`, `both` and `then` are met by exactly the holdings that the table says, and `is_free`, `is_impossible` and `implies` answer as it says.
+- `then` never drops a bundle for being too large. It fails only if a minimum bundle is, and then with `too_large` and a key that's too large in such a bundle.
 - An addition meets `remaining(holdings)` exactly when it and the holdings together meet the original.
 - Holdings fall short exactly when a listed ceiling allows them. No listed ceiling contains another, and any higher one allows holdings that are enough.
-- `Bundle.of`, `plus`, `without` and `union` give exact amounts. The first two fail only for an amount that's negative or too large.
+- One ceiling contains another exactly when it allows all the holdings that the other does, and two are equal exactly when they allow the same ones.
+- `Bundle.of`, `plus`, `without` and `union` give exact amounts. The first two fail exactly when an amount is negative or too large, and the error says which of those it was, and for which key.
+- Two bundles are equal exactly when all their amounts are, and one is empty exactly when they're all 0. `amount` and `limit` return what's in the `amounts` and `limits` Maps.
+- No call hangs or panics, though this leaves out printing.
 
-The proofs cover calls that return, so not running out of memory. They're checked for Text keys, and not for all key types at once. Variant keys are also tested against a brute-force model, and Int keys on thousands of bundles.
+**Where the proofs stop.** They're checked for Text keys, and not for all key types at once. They say nothing about how long a call takes, or about running out of memory. No rule is left to a check at run time.
 
-The lookups `amount` and `limit`, in whose terms the claims are written, are only tested. So are printing, `==` on bundles, and which key an error names.
+## What's only tested
+- Printing, of bundles, requirements, ceilings and errors.
+- Other key types. Variant keys are compared with two models: one tries all the holdings in a small world, and the other follows chains of operations with amounts up to the largest Int. Int keys are tried on thousands of bundles.
