@@ -2,7 +2,6 @@
 // every result with a model. The model's numbers are i128s, so its sums are exact where the
 // package's can't be, and it calls nothing of the package's.
 
-import arrays
 import enough { Bundle, Ceiling, Requirement }
 
 type Resource = cpu | ram | gpu
@@ -46,9 +45,12 @@ fn bundle_of(point: Point) -> Bundle<Resource> {
 }
 
 fn top_of(ceiling: Ceiling<Resource>) -> Point {
-  arrays.map([Resource.cpu, :ram, :gpu], key => {
-    if ceiling.limit(key) is some(limit) { i128(limit) } else { unlimited }
-  })
+  var top: Point = [unlimited; 3]
+  for key in Resource.all {
+    if ceiling.limit(key) is some(limit) { top[Int(key)] = limit }
+  }
+
+  top
 }
 
 fn covers(held: Point, needed: Point) -> Bool {
@@ -156,7 +158,7 @@ fn expect_agreement(result: Tracked) {
 
   // These are the holdings on each side of the line between enough and too little.
   for point in minimums + largest {
-    held = arrays.map(point, amount => min(amount, most))
+    held: Point = [min(point[0], most), min(point[1], most), min(point[2], most)]
     expect need.is_met_by(bundle_of(held)) == is_enough(minimums, held)
     expect ceilings.any(ceiling => ceiling.allows(bundle_of(held))) != is_enough(minimums, held)
   }
