@@ -134,6 +134,25 @@ test "the largest amount has a limit just below it" {
   expect ceilings[0].limit("large") is none
 }
 
+test "two ceilings are found quickly, even if the preferred pairs are listed first" {
+  count = 24
+  var pairs = List.filled_by(count, at => (at, at))
+  for machine in 0..count {
+    pairs += List.filled_by(count, license => (machine, license))
+  }
+
+  // Any machine will do, with any license.
+  need = Need.any_of(pairs.map(((machine, license)) => {
+    Stock.of([("machine {machine}", 1), ("license {license}", 1)])
+  }))
+
+  ceilings = need.largest_insufficient()
+  expect ceilings.size == 2
+  for kind in ["machine", "license"] {
+    expect ceilings.has(one_short_of(List.filled_by(count, at => ("{kind} {at}", 1))))
+  }
+}
+
 // The only ceiling of a requirement that any one of these amounts meets by itself.
 fn one_short_of(pairs: [(Text, Int)]) -> Ceiling<Text> {
   [only] = Need.any_of(pairs.map(pair => Stock.of([pair]))).largest_insufficient() else {
