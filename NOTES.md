@@ -20,6 +20,8 @@
 6. An amount is never negative, and is never silently wrapped, capped or dropped.
 7. An error gives the true reason, and names a key that's at fault. For `then`, that's a key that's
    too large in one of the answer's minimum bundles.
+8. Where each bundle has a few keys and there are few ceilings, they're found quickly, whatever order
+   the bundles were stated in.
 
 ## Other rules
 - If several of its pairs have to be refused, `Bundle.of` reports the first.

@@ -69,3 +69,4 @@ Amounts run from 0 to the largest Int. `Bundle.of` fails with `AmountError.negat
 ## What's only tested
 - Printing, of bundles, requirements, ceilings and errors.
 - Other key types. Variant keys are compared with two models: one tries all the holdings in a small world, and the other follows chains of operations with amounts up to the largest Int. Int keys are tried on thousands of bundles.
+- How long `largest_insufficient` takes, on hundreds of bundles of two or three keys in random orders.

@@ -50,9 +50,26 @@ pub fn highest_below<K: Key + Copy + Owned>(bundles: [Bundle<K>]) -> List<Ceilin
   }
 
   var ceilings: List<Ceiling<K>> = [Ceiling { limits: Map() }]
-  for bundle in bundles { rule_out(edit ceilings, bundle) }
+  for bundle in in_key_order(bundles) { rule_out(edit ceilings, bundle) }
 
   ceilings
+}
+
+// Puts every bundle that uses just the first few keys before any that uses a later one. Those
+// bundles never have more ceilings than the whole list, while an arbitrary part of it may have
+// exponentially more. Keys have no order of their own, so they're numbered as they're met.
+fn in_key_order<K: Key + Copy + Owned>(bundles: [Bundle<K>]) -> List<Bundle<K>> {
+  claim is_permutation(result, bundles)
+
+  var numbers = Map<K, Size>()
+  bundles.sorted_by(bundle => {
+    var needs = List<(Size, Amount)>()
+    for key, amount in bundle.amounts {
+      needs.push((numbers.get_or_insert(key, numbers.size), amount))
+    }
+
+    needs.sorted().reversed()
+  })
 }
 
 // Lowers the ceilings just enough that none allows the bundle.
