@@ -15,9 +15,33 @@ must not panic
 
 import local/enough { Bundle, Requirement }
 
+data Part { name: Text, size: Int }
+
+// Makes every public call.
+fn print_everything<K: Key + Copy + Owned + Shown>(key: K, pairs: [(K, Int)]) {
+  held = Bundle.of(pairs)
+  other = Bundle.of(pairs.reversed()).plus(held)
+  Console.print("{held.amount(key)} {held.amounts.size} {held.is_empty()} {Bundle<K>.empty()}")
+  Console.print("{held.contains(other)} {held == other} {held.union(other)} {held.without(other)}")
+
+  a = Requirement.any_of([held, other])
+  b = Requirement.at_least(other)
+  Console.print("{Requirement<K>.free()} {Requirement<K>.impossible()} {a.bundles()}")
+  Console.print("{a.is_met_by(held)} {a.is_free()} {a.is_impossible()} {a.implies(b)} {a == b}")
+  Console.print("{a.either(b)} {a.both(b)} {a.then(b)} {a.remaining(held)}")
+
+  for high in a.largest_insufficient() {
+    Console.print("{high} {high.limit(key) is none} {high.limits.size} {high.allows(held)}")
+    for low in b.largest_insufficient() { Console.print("{high.contains(low)} {high == low}") }
+  }
+}
+
 fn main() {
-  need = Requirement.at_least(Bundle<Text>.of([("small", Env.args().size)]))
-  Console.print("{need.largest_insufficient()}")
+  named = Env.args().map(arg => ("{arg}", arg.to_int() else 1))
+  print_everything<Text>("small", named) catch e { Console.print("{e}") }
+
+  parts = named.map(((name, size)) => (Part { name, size }, size))
+  print_everything(Part { name: "disk", size: 1 }, parts) catch e { Console.print("{e}") }
 }
 END
 
