@@ -22,6 +22,7 @@
    too large in one of the answer's minimum bundles.
 8. Where each bundle has a few keys and there are few ceilings, they're found quickly, whatever order
    the bundles were stated in.
+9. No call panics, and a program with `must not panic` can make every one of them.
 
 ## Other rules
 - If several of its pairs have to be refused, `Bundle.of` reports the first.

@@ -143,7 +143,9 @@ fn add_lowered<K: Key + Copy + Owned>(
           }))
     }
 
-    add_if_highest(edit ceilings, high.lowered(key, amount - 1))
+    // Nothing falls short of 0. Bundle claims not to store one, but a program that imports this
+    // package can't use that claim to prove that the limit is an Amount.
+    if amount > 0 { add_if_highest(edit ceilings, high.lowered(key, amount - 1)) }
   }
 }
 
