@@ -62,11 +62,11 @@ Amounts run from 0 to the largest Int. `Bundle.of` fails with `AmountError.negat
 - One ceiling contains another exactly when it allows all the holdings that the other does, and two are equal exactly when they allow the same ones.
 - `Bundle.of`, `plus`, `without` and `union` give exact amounts. The first two fail exactly when an amount is negative or too large, and the error says which of those it was, and for which key.
 - Two bundles are equal exactly when all their amounts are, and one is empty exactly when they're all 0. `amount` and `limit` return what's in the `amounts` and `limits` Maps.
-- No call hangs or panics, though this leaves out printing.
+- No call panics, so a program with `must not panic` can use the package. No call hangs, though that leaves out printing.
 
 **Where the proofs stop.** They're checked for Text keys, and not for all key types at once. They say nothing about how long a call takes, or about running out of memory. No rule is left to a check at run time.
 
 ## What's only tested
-- Printing, of bundles, requirements, ceilings and errors.
+- What's printed, for bundles, requirements, ceilings and errors.
 - Other key types. Variant keys are compared with two models: one tries all the holdings in a small world, and the other follows chains of operations with amounts up to the largest Int. Int keys are tried on thousands of bundles.
 - How long `largest_insufficient` takes, on hundreds of bundles of two or three keys in random orders.

@@ -2,7 +2,7 @@
 
 pub module
 
-must only panic explicitly
+must not panic
 
 import ./bundle { is_sum_less, is_sum_within }
 import ./ceiling { any_allows, any_contains, are_distinct_maximums, highest_below }
