@@ -68,5 +68,5 @@ Amounts run from 0 to the largest Int. `Bundle.of` fails with `AmountError.negat
 
 ## What's only tested
 - What's printed, for bundles, requirements, ceilings and errors.
-- Other key types. Variant keys are compared with two models: one tries all the holdings in a small world, and the other follows chains of operations with amounts up to the largest Int. Int keys are tried on thousands of bundles.
+- Other key types. Variant keys are compared with two models: one tries all the holdings in a small world, and the other follows chains of operations with amounts up to the largest Int. Int keys are tried on thousands of bundles, and records, tuples, optionals and lists on one small job.
 - How long `largest_insufficient` takes, on hundreds of bundles of two or three keys in random orders.

@@ -187,3 +187,34 @@ test "no limit is higher than any limit" {
   expect unlimited.contains(limited) and not limited.contains(unlimited)
   expect unlimited != limited
 }
+
+data Part { name: Text, size: Int }
+
+// The job in SPEC.md, with any three different keys.
+fn expect_job_works<K: Key + Copy + Owned>(first: K, second: K, third: K) {
+  need = Requirement.any_of([Bundle.of([(first, 4)]), Bundle.of([(second, 1), (third, 1)])])
+  held = Bundle.of([(first, 3), (third, 1)])
+  expect not need.is_met_by(held)
+  expect need.remaining(held)
+    == Requirement.any_of([Bundle.of([(first, 1)]), Bundle.of([(second, 1)])])
+  expect need.both(need) == need and need.either(need) == need
+  expect need.then(need).bundles().has(Bundle.of([(third, 1), (second, 1), (first, 4)]))
+
+  ceilings = need.largest_insufficient()
+  expect ceilings.size == 2 and ceilings.count(listed => listed.allows(held)) == 1
+}
+
+test "records are keys" {
+  expect_job_works(
+    Part { name: "disk", size: 1 },
+    Part { name: "disk", size: 2 },
+    Part { name: "ram", size: 1 },
+  )
+}
+
+test "tuples are keys" {
+  expect_job_works<(Int, Bool)>((1, false), (1, true), (2, false))
+}
+
+test "optionals are keys" { expect_job_works<Int?>(none, 0, 1) }
+test "lists are keys" { expect_job_works<List<Int>>([], [0], [0, 0]) }
