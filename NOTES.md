@@ -6,6 +6,14 @@
   order: `both` lets one resource count toward both requirements, and `then` uses resources up, so
   amounts add. A scheduler might expect the reverse, since jobs that run together can't share a
   machine, and jobs that take turns can. Both operations exist, so only their names depend on this.
+- **Should `both` and `then` spend memory to avoid their slowest case?** SPEC.md gives no sizes. They
+  take the pairs in the order that they're listed, and hold only the bundles kept so far. With 200
+  bundles on each side, that can take 10 s in one order and under 40 ms in the reverse (README.md,
+  "Size"). Taking the smallest pairs first would remove that case, but every call would then hold
+  all its pairs at once, some 30 MB for a thousand on each side, and list its answer in a new order.
+- **Should printing quote Text keys?** It doesn't, which reads better. But one of the key `a: 1, b`
+  prints as `{a: 1, b: 1}`, just as one each of `a` and `b` does. That matters only if strangers
+  choose the keys, or a program reads the text.
 
 ## Rules that must always hold
 1. Having more of something never turns enough into too little.

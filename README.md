@@ -24,7 +24,7 @@ fn main() {
 }
 ```
 
-Keys can be of any type that a Map can own as a key: text, numbers, tuples, or your own records and variants. demo/main.stet is a longer example, whose keys are a variant.
+Keys can be of any type that a Map can own as a key: text, integers, tuples, or your own records and variants. demo/main.stet is a longer example, whose keys are a variant.
 
 ## Requirements
 | Call | What it gives |
@@ -49,8 +49,14 @@ A `Ceiling` has upper limits, and a key that's left out is **unlimited**. So `at
 
 Amounts run from 0 to the largest Int. `Bundle.of` fails with `AmountError.negative(key)` for one below 0. `Bundle.of`, `plus` and `then` fail with `AmountError.too_large(key)` if their answer needs a larger one.
 
+Printing is for people to read. Keys aren't quoted, and equal values may print in different orders, so compare with `==` and not by text.
+
 ## Size
-`both` and `then` can list a bundle for every pair, so 12 independent choices between two things make 4,096 bundles. The ceilings can multiply in the same way. There's no limit on that, so bound the requirements that you take from strangers. Each new bundle or ceiling is compared with those kept so far: a thousand take some 20 ms, and ten thousand take a second or two.
+`both` and `then` can list a bundle for every pair, so 12 independent choices between two things make 4,096 bundles. The ceilings can multiply in the same way. There's no limit on that, so bound the requirements that you take from strangers.
+
+Each new bundle or ceiling is compared with those kept so far, so making a list of a thousand takes some 20 ms, and one of ten thousand takes a second or two. A small answer doesn't always mean a quick call:
+- `both` and `then` try every pair, so two lists of a thousand take seconds at least. They also keep a pair's bundle until a smaller one turns up. If the bundles that make the others needless come last, two lists of 200 can take ten seconds, and two of 400 take minutes.
+- `largest_insufficient` may hold more ceilings along the way than it returns. If each bundle has only a few keys, that can't grow exponentially, whatever their order. For bundles with many keys there's no such promise.
 
 ## What's proved
 - More of something never turns enough into too little.
