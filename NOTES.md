@@ -1,19 +1,7 @@
 # Notes
 
 ## Open questions
-- **Which operation shares resources?** SPEC.md lists "both at once" and "one after the other", and
-  then requirements that "share resources or consume them separately". These are paired in that
-  order: `both` lets one resource count toward both requirements, and `then` uses resources up, so
-  amounts add. A scheduler might expect the reverse, since jobs that run together can't share a
-  machine, and jobs that take turns can. Both operations exist, so only their names depend on this.
-- **Should `both` and `then` spend memory to avoid their slowest case?** SPEC.md gives no sizes. They
-  take the pairs in the order that they're listed, and hold only the bundles kept so far. With 200
-  bundles on each side, that can take 10 s in one order and under 40 ms in the reverse (README.md,
-  "Size"). Taking the smallest pairs first would remove that case, but every call would then hold
-  all its pairs at once, some 30 MB for a thousand on each side, and list its answer in a new order.
-- **Should printing quote Text keys?** It doesn't, which reads better. But one of the key `a: 1, b`
-  prints as `{a: 1, b: 1}`, just as one each of `a` and `b` does. That matters only if strangers
-  choose the keys, or a program reads the text.
+None.
 
 ## Rules that must always hold
 1. Having more of something never turns enough into too little.
@@ -27,11 +15,27 @@
    of those could be any larger.
 6. An amount is never negative, and is never silently wrapped, capped or dropped.
 7. An error gives the true reason, and names a key that's at fault. For `then`, that's a key that's
-   too large in one of the answer's minimum bundles.
+   too large in one of the answer's minimum bundles. For a plan, it's the key of the first offer
+   that's refused, or one that a cheapest plan would buy too much of.
 8. Where each bundle has a few keys and there are few ceilings, they're found quickly, whatever order
    the bundles were stated in.
 9. No call panics, and a program with `must not panic` can make every one of them.
+10. A plan gives each job one of its minimum bundles, and counts nothing twice and loses nothing: for
+    every key, the holdings plus the purchase equal the jobs' bundles plus what's left.
+11. A plan buys only what's for sale, no such plan is cheaper, and "no plan" means that there is none.
+12. A plan buys nothing needless, even at a price of 0. So its purchase is one of the minimum bundles
+    still missing when the jobs are combined by `then` and the holdings are subtracted, wherever that
+    can be worked out.
+13. With valid offers, planning fails only if the least cost is too large, or else if every cheapest
+    plan would buy too much of something.
+14. The same call always gives the same plan.
 
 ## Other rules
 - If several of its pairs have to be refused, `Bundle.of` reports the first.
 - If several keys are too large, `plus` and `then` may name any one of them.
+- If one offer has several faults, a negative price is reported first, then a negative limit, and then
+  that it's a second offer. Offers are checked even if there are no jobs, or no plan.
+- If every cheapest plan would buy too much of the same key, the error names such a key. If they have
+  none in common, it names a key from one of them.
+- Which of several tied plans is given may depend on the order of the jobs, their bundles, their keys
+  and the offers. So equal requirements that were stated differently may get different plans.
