@@ -141,6 +141,24 @@ pub fn is_sum_within<K: Key + Copy + Owned>(
     and b.amounts.all((key, amount) => amount - c.amount(key) <= d.amount(key) - a.amount(key))
 }
 
+// Supplies each bundle from the holdings for as long as they last. Returns what has to be bought
+// beyond them, and what's left of them. It never holds the bundles' total, which may be too large.
+pub fn supply<K: Key + Copy + Owned>(
+  bundles: [Bundle<K>],
+  holdings: Bundle<K>,
+) -> (Bundle<K>, Bundle<K>) fails AmountError<K> {
+  var purchase = Bundle<K>.empty(), spent = Bundle<K>.empty()
+  for bundle in bundles {
+    for key, amount in bundle.amounts {
+      on_hand = min(amount, max(holdings.amount(key) - spent.amount(key), 0))
+      spent.add(key, on_hand)
+      purchase.add(key, amount - on_hand)
+    }
+  }
+
+  (purchase, holdings.without(spent))
+}
+
 fn Bundle.add(edit self, key: K, amount: Amount) fails AmountError<K> {
   total = @amount(key).checked_add(amount) else fail :too_large(key)
   if total > 0 { @amounts[key] = total }
