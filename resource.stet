@@ -51,6 +51,11 @@ pub fn Resource.bought(self, used: i128) -> i128 {
   if used > @held { used - @held } else { 0 }
 }
 
+// What's left of the holdings, not counting any that the later jobs couldn't use.
+pub fn Resource.useful(self, used: Total, later: Total) -> Amount {
+  if used < @held { Int(min(@held - used, later)) } else { 0 }
+}
+
 // What it costs to use this much of each resource, or none if that's too large.
 pub fn cost_of_using<K: Owned>(resources: [Resource<K>], used: [Total]) -> Amount? {
   require used.size == resources.size
