@@ -7,12 +7,14 @@ must not panic
 import ./bundle { is_sum_less, is_sum_within }
 import ./ceiling { any_allows, any_contains, are_distinct_maximums, highest_below }
 import ./offer
+import ./plan
 
 pub type Amount = bundle.Amount
 pub type Bundle<K: Key + Copy + Owned> = bundle.Bundle<K>
 pub type Ceiling<K: Key + Copy + Owned> = ceiling.Ceiling<K>
 pub type AmountError<K: Owned> = bundle.AmountError<K>
 pub type Offer<K: Owned> = offer.Offer<K>
+pub type Plan<K: Key + Copy + Owned> = plan.Plan<K>
 pub type PlanError<K: Owned> = offer.PlanError<K>
 
 // Holdings meet a requirement if they contain one of its bundles. The order of the bundles means

@@ -1,0 +1,115 @@
+// Plans for particular jobs, as a program that imports the package would ask for them.
+
+import enough { Bundle, Offer, Plan, Requirement }
+
+type Stock = Bundle<Text>
+type Need = Requirement<Text>
+
+fn one(key: Text, amount: Int) -> Stock { Stock.of([(key, amount)]) }
+fn licensed_large() -> Stock { Stock.of([("large", 1), ("license", 1)]) }
+fn job_a() -> Need { Need.any_of([one("small", 4), licensed_large()]) }
+fn job_b() -> Need { Need.any_of([one("small", 5), one("gpu", 1)]) }
+fn offer(key: Text, price: Int, limit: Int? = none) -> Offer<Text> { Offer { key, price, limit } }
+
+fn usual_offers(small_limit: Int? = none) -> List<Offer<Text>> {
+  [offer("small", 10, small_limit), offer("large", 25), offer("license", 20), offer("gpu", 70)]
+}
+
+fn plan_for(jobs: [Need], holdings: Stock, offers: [Offer<Text>]) -> Plan<Text> {
+  Plan.cheapest(jobs, holdings, offers) else panic("there's no plan")
+}
+
+test "a job takes the bundle that's cheapest to complete" {
+  plan = plan_for([job_a()], Stock.of([("small", 1), ("license", 1)]), usual_offers())
+  expect plan.bundles == [licensed_large()]
+  expect plan.purchase == one("large", 1) and plan.cost == 25 and plan.left == one("small", 1)
+}
+
+test "with no offers, the holdings are shared out if they can be" {
+  holdings = Stock.of([("small", 5), ("large", 1), ("license", 1), ("disk", 2)])
+  plan = plan_for([job_a(), job_b()], holdings, [])
+  expect plan.bundles == [licensed_large(), one("small", 5)]
+  expect plan.purchase.is_empty() and plan.cost == 0 and plan.left == one("disk", 2)
+
+  expect Plan.cheapest([job_a(), job_b()], Stock.of([("small", 5), ("large", 1)]), []) is none
+}
+
+test "a limit on what's for sale changes what the jobs take" {
+  jobs = [job_a(), job_b()]
+  plan = plan_for(jobs, one("small", 3), usual_offers())
+  expect plan.bundles == [one("small", 4), one("small", 5)]
+  expect plan.purchase == one("small", 6) and plan.cost == 60 and plan.left.is_empty()
+
+  with_two = plan_for(jobs, one("small", 3), usual_offers(2))
+  expect with_two.bundles == [licensed_large(), one("small", 5)]
+  expect with_two.purchase == one("small", 2).plus(licensed_large())
+  expect with_two.cost == 65 and with_two.left.is_empty()
+
+  with_one = plan_for(jobs, one("small", 3), usual_offers(1))
+  expect with_one.bundles == [one("small", 4), one("gpu", 1)]
+  expect with_one.purchase == Stock.of([("small", 1), ("gpu", 1)])
+  expect with_one.cost == 80 and with_one.left.is_empty()
+}
+
+test "nothing needless is bought at a price of 0, whichever bundle is stated first" {
+  mixed = Stock.of([("x", 1), ("y", 1)])
+  job = Need.any_of(each([one("x", 2), mixed], [mixed, one("x", 2)]))
+  plan = plan_for([job], one("y", 1), [offer("x", 0)])
+  expect plan.bundles == [mixed]
+  expect plan.purchase == one("x", 1) and plan.cost == 0 and plan.left.is_empty()
+}
+
+test "no jobs leave everything, and an impossible job has no plan" {
+  plan = plan_for([], one("x", 1), [])
+  expect plan.bundles.is_empty()
+  expect plan.purchase.is_empty() and plan.cost == 0 and plan.left == one("x", 1)
+
+  expect Plan.cheapest([job_a(), Need.impossible()], Stock.empty(), usual_offers()) is none
+}
+
+test "a bad offer is refused, even where it isn't needed" {
+  jobs: List<Need> = each([job_a()], [], [Need.impossible()])
+  held = one("small", 4)
+  expect Plan.cheapest(jobs, held, [offer("gpu", -1), offer("small", -2)]) fails :negative_price(
+    "gpu"
+  )
+  expect Plan.cheapest(jobs, held, [offer("small", 10, -1)]) fails :negative_limit("small")
+  expect Plan.cheapest(jobs, held, [offer("small", 10), offer("small", 10)]) fails :second_offer(
+    "small"
+  )
+}
+
+test "a plan prints what each job takes, what to buy and what's left" {
+  plan = plan_for([job_a(), job_b()], Stock.of([("small", 3), ("disk", 2)]), usual_offers(1))
+  expect "{plan}".lines() == [
+    `job 1 takes {small: 4}`,
+    `job 2 takes {gpu: 1}`,
+    `buy {small: 1, gpu: 1} for 80`,
+    `{disk: 2} is left`,
+  ]
+
+  expect "{plan_for([], Stock.empty(), [])}".lines() == [`buy {} for 0`, `{} is left`]
+}
+
+fn numbered_job(i: Int) -> Need {
+  Need.any_of([
+    one("small", 2 + i % 7),
+    Stock.of([("large", 1 + i % 3), ("license", 1 + i % 2)]),
+    Stock.of([("gpu", 1 + i % 2), ("ram", 1 + i % 9)]),
+  ])
+}
+
+test "thirty jobs with holdings, and a thousand without" {
+  jobs = List.filled_by(1000, i => numbered_job(i))
+  offers = [
+    offer("small", 10),
+    offer("large", 25),
+    offer("license", 20),
+    offer("gpu", 30),
+    offer("ram", 3),
+  ]
+  holdings = Stock.of([("small", 20), ("large", 6), ("license", 4), ("gpu", 4), ("ram", 16)])
+  expect plan_for(jobs[..20], holdings, offers).cost == 293
+  expect plan_for(jobs[..30], holdings, offers).cost == 667
+  expect plan_for(jobs, Stock.empty(), offers).cost == 43_088
+}
