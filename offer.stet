@@ -33,3 +33,8 @@ pub fn check_offers<K: Key + Copy + Owned>(offers: [Offer<K>]) fails PlanError<K
     offered.add(offer.key)
   }
 }
+
+// The same offer, with no more for sale than a bundle can hold.
+pub fn capped<K: Copy + Owned>(offer: Offer<K>) -> Offer<K> {
+  Offer { ..offer, limit: offer.limit else Int.max_value() }
+}

@@ -79,6 +79,57 @@ test "a bad offer is refused, even where it isn't needed" {
   )
 }
 
+const most = Int.max_value()
+
+fn needs(key: Text, amount: Int) -> Need { Need.at_least(one(key, amount)) }
+
+test "the jobs' total may pass the largest amount, but the purchase may not" {
+  jobs = [needs("x", most), needs("x", 1)]
+  plan = plan_for(jobs, one("x", most), [offer("x", 3)])
+  expect plan.purchase == one("x", 1) and plan.cost == 3 and plan.left.is_empty()
+
+  expect Plan.cheapest(jobs, Stock.empty(), [offer("x", 0)]) fails :amount_too_large("x")
+  expect plan_for(jobs, one("x", 1), [offer("x", 0)]).purchase == one("x", most)
+}
+
+test "the cost of a bundle that isn't taken may pass the largest amount, but the least may not" {
+  jobs = [Need.any_of([one("x", most), one("y", 1)])]
+  plan = plan_for(jobs, Stock.empty(), [offer("x", 2), offer("y", 7)])
+  expect plan.purchase == one("y", 1) and plan.cost == 7
+
+  expect Plan.cheapest(jobs, Stock.empty(), [offer("x", 2)]) fails :cost_too_large
+  expect plan_for(jobs, Stock.empty(), [offer("x", 1)]).cost == most
+}
+
+test "having no plan comes before a large cost, and that comes before a large amount" {
+  huge = List.filled(9, needs("x", most))
+  offers = [offer("x", most)]
+  expect Plan.cheapest(huge + [needs("y", 1)], Stock.empty(), offers) is none
+  expect Plan.cheapest(huge, Stock.empty(), offers) fails :cost_too_large
+  expect Plan.cheapest(huge, Stock.empty(), [offer("x", 0, most)]) is none
+}
+
+test "a plan that fits is taken if it's as cheap as one that doesn't, and only then" {
+  jobs = [needs("x", most), Need.any_of([one("x", 1), one("y", 5)])]
+  offers = each([offer("x", 0), offer("y", 0)], [offer("y", 0), offer("x", 0)])
+  expect plan_for(jobs, Stock.empty(), offers).purchase == Stock.of([("x", most), ("y", 5)])
+  expect Plan.cheapest(jobs, Stock.empty(), [offer("x", 0), offer("y", 1)]) fails :amount_too_large(
+    "x"
+  )
+}
+
+test "the key that's named is one that every cheapest plan buys too much of, if there is one" {
+  jobs = [needs("y", most), needs("z", most), Need.any_of([one("y", 1), one("z", 1)])]
+  offers = [offer("y", 0), offer("z", 0), offer("x", 0)]
+  expect Plan.cheapest(
+    jobs[..] + [needs("x", most), needs("x", 1)],
+    Stock.empty(),
+    offers,
+  ) fails :amount_too_large("x")
+
+  expect Plan.cheapest(jobs, Stock.empty(), offers) fails :amount_too_large("y" | "z")
+}
+
 test "a plan prints what each job takes, what to buy and what's left" {
   plan = plan_for([job_a(), job_b()], Stock.of([("small", 3), ("disk", 2)]), usual_offers(1))
   expect "{plan}".lines() == [
