@@ -109,18 +109,18 @@ fn Draft.is_as_good(self, other: Draft<K>, resources: [Resource<K>], later: [Tot
   // All costs that are too large are equally bad.
   other_cost = other.cost else return @has_as_much_room(other, resources, later)
   cost = @cost else return false
+  if cost > other_cost or not @has_as_much_room(other, resources, later) { return false }
 
   // At worst, this draft has to buy whatever the other one still has on hand beyond its own.
-  var lead = i128(other_cost) - cost
+  var lead: Amount = other_cost - cost
   for at, resource in resources {
-    if lead < 0 { return false }
     behind = resource.useful(other.used[at], later[at]) - resource.useful(@used[at], later[at])
-    if behind > 0 { lead -= i128(behind) * resource.price }
+    charge = i128(max(behind, 0)) * resource.price
+    if charge > lead { return false }
+    lead -= Int(charge)
   }
 
-  lead >= 0
-    and @has_as_much_room(other, resources, later)
-    and (lead > 0 or @wins_ties(other, resources, later))
+  lead > 0 or @wins_ties(other, resources, later)
 }
 
 // Whether this draft stays within the capacities wherever the other one does.
