@@ -25,8 +25,36 @@ PlanError<K: Owned + Shown> is Shown {
 
 // Fails for the first offer that has to be refused.
 pub fn check_offers<K: Key + Copy + Owned>(offers: [Offer<K>]) fails PlanError<K> {
+  claim succeeds == are_valid(offers)
+  claim if fails :negative_price(key) {
+    any at, offer in offers {
+      are_valid(offers[..at]) and offer.key == key and offer.price < 0
+    }
+  }
+
+  claim if fails :negative_limit(key) {
+    any at, offer in offers {
+      are_valid(offers[..at]) and offer.key == key and has_negative_limit(offer)
+    }
+  }
+
+  claim if fails :second_offer(key) {
+    any at, offer in offers {
+      are_valid(offers[..at])
+        and offer.key == key
+        and any earlier in offers[..at] { earlier.key == key }
+    }
+  }
+
+  claim never fails :cost_too_large | :amount_too_large(_)
+
   var offered = Set<K>()
-  for offer in offers {
+  for at, offer in offers {
+    invariant are_valid(offers[..at])
+    invariant every key: K {
+      offered.has(key) == any done in offers[..at] { done.key == key }
+    }
+
     if offer.price < 0 { fail :negative_price(offer.key) }
     if offer.limit is some(limit) and limit < 0 { fail :negative_limit(offer.key) }
     if offered.has(offer.key) { fail :second_offer(offer.key) }
@@ -37,4 +65,16 @@ pub fn check_offers<K: Key + Copy + Owned>(offers: [Offer<K>]) fails PlanError<K
 // The same offer, with no more for sale than a bundle can hold.
 pub fn capped<K: Copy + Owned>(offer: Offer<K>) -> Offer<K> {
   Offer { ..offer, limit: offer.limit else Int.max_value() }
+}
+
+pub spec fn has_negative_limit<K: Owned>(offer: Offer<K>) -> Bool {
+  offer.limit is some(limit) and limit < 0
+}
+
+// Whether none of these offers has to be refused.
+pub spec fn are_valid<K: Key + Copy + Owned>(offers: [Offer<K>]) -> Bool {
+  (every offer in offers { offer.price >= 0 and not has_negative_limit(offer) })
+    and every i, offer in offers {
+      every j, other in offers { i == j or offer.key != other.key }
+    }
 }

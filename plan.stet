@@ -2,7 +2,7 @@
 
 import ./bundle { Amount, Bundle, supply }
 import ./enough { Requirement }
-import ./offer { Offer, PlanError, capped, check_offers }
+import ./offer { Offer, PlanError, are_valid, capped, check_offers }
 import ./search { best_choice }
 
 // It has one bundle for each job, in the jobs' order. The purchase is what those need beyond the
@@ -61,6 +61,8 @@ fn choice_at_cost<K: Key + Copy + Owned>(
   offers: [Offer<K>],
   cost: Amount,
 ) -> List<Bundle<K>>? {
+  proved require are_valid(offers)
+
   best = try best_choice(jobs, holdings, offers)
   if best.cost == cost { best.bundles } else { none }
 }
@@ -74,6 +76,8 @@ fn unavoidable_key<K: Key + Copy + Owned>(
   cheapest: [Bundle<K>],
   cost: Amount,
 ) -> K? {
+  proved require are_valid(offers)
+
   for suspect in offers {
     used = cheapest.sum(bundle => i128(bundle.amount(suspect.key)))
     if used - holdings.amount(suspect.key) <= Int.max_value() { continue }

@@ -1,7 +1,7 @@
 // Laws that compare several calls. This file is only here for its proofs, and can't be imported.
 
 import ./bundle { holding_only }
-import ./enough { Bundle, Ceiling, Requirement }
+import ./enough { Bundle, Ceiling, Offer, Plan, Requirement }
 
 // Every other claim is written in terms of these two lookups. Their claims are here and not on
 // them, where they'd slow down each of those proofs.
@@ -120,6 +120,8 @@ pub fn use_text_keys(
   high: Ceiling<Text>,
   low: Ceiling<Text>,
   key: Text,
+  jobs: [Requirement<Text>],
+  offers: [Offer<Text>],
 ) {
   claim terminates
   claim never panics
@@ -136,4 +138,5 @@ pub fn use_text_keys(
   _ = Bundle.of(pairs) catch _ {}
   _ = held.plus(other) catch _ {}
   _ = a.then(b) catch _ {}
+  _ = Plan.cheapest(jobs, held, offers) catch _ {}
 }

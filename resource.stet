@@ -2,7 +2,7 @@
 
 import ./bundle { Amount, Bundle }
 import ./enough { Requirement }
-import ./offer { Offer }
+import ./offer { Offer, are_valid }
 
 // No list is long enough for its amounts to add up to this.
 pub const unlimited: i128 = 1 << 120
@@ -20,6 +20,8 @@ pub fn resources_of<K: Key + Copy + Owned>(
   holdings: Bundle<K>,
   offers: [Offer<K>],
 ) -> List<Resource<K>> {
+  proved require are_valid(offers)
+
   var unlisted = keys_of(jobs), resources = List<Resource<K>>()
   for offer in offers {
     if not unlisted.swap_remove(offer.key) { continue }

@@ -8,7 +8,7 @@
 
 import ./bundle { Amount, Bundle }
 import ./enough { Requirement }
-import ./offer { Offer }
+import ./offer { Offer, are_valid }
 import ./resource { Resource, Total, cost_of_using, resources_of }
 
 // A bundle for each job, and what they cost. That's none if it's too large.
@@ -26,6 +26,8 @@ pub fn best_choice<K: Key + Copy + Owned>(
   holdings: Bundle<K>,
   offers: [Offer<K>],
 ) -> Choice<K>? {
+  proved require are_valid(offers)
+
   resources = resources_of(jobs, holdings, offers)
 
   // The most that the jobs still to come could use of each resource.
@@ -33,8 +35,12 @@ pub fn best_choice<K: Key + Copy + Owned>(
   var drafts: List<Draft<K>> = [
     Draft { picks: :nothing, used: List.filled(resources.size, 0), cost: 0 },
   ]
-  for job in jobs {
-    for at, resource in resources { later[at] -= most_for(job, resource.key) }
+  for done, job in jobs {
+    invariant later.size == resources.size
+    invariant every at, resource in resources { later[at] == most_over(jobs[done..], resource.key) }
+    invariant every draft in drafts { draft.used.size == resources.size }
+
+    later = List.filled_by(resources.size, at => later[at] - most_for(job, resources[at].key))
     drafts = extend_all(drafts, job, resources, later)
   }
 
@@ -44,12 +50,21 @@ pub fn best_choice<K: Key + Copy + Owned>(
 }
 
 fn most_for<K: Key + Copy + Owned>(job: Requirement<K>, key: K) -> Amount {
+  claim result == most_in(job.bundles(), key)
+
   var most: Amount = 0
-  for bundle in job.bundles() { most = max(most, bundle.amount(key)) }
+  for at, bundle in job.bundles() {
+    invariant most == most_in(job.bundles()[..at], key)
+
+    most = max(most, bundle.amount(key))
+  }
+
   most
 }
 
 fn most_for_all<K: Key + Copy + Owned>(jobs: [Requirement<K>], key: K) -> Total {
+  claim result == most_over(jobs, key)
+
   var total: Total = 0
   for job in jobs { total += most_for(job, key) }
   total
@@ -62,6 +77,10 @@ fn extend_all<K: Key + Copy + Owned>(
   resources: [Resource<K>],
   later: [Total],
 ) -> List<Draft<K>> {
+  proved require later.size == resources.size
+  proved require every draft in drafts { draft.used.size == resources.size }
+  claim every draft in result { draft.used.size == resources.size }
+
   var kept = List<Draft<K>>()
   for bundle in job.bundles() {
     pick = Frozen.of(bundle)
@@ -83,6 +102,9 @@ fn Draft.extended(
   amounts: [Amount],
   resources: [Resource<K>],
 ) -> Draft<K>? {
+  proved require @used.size == resources.size, amounts.size == resources.size
+  claim if result is some(longer) { longer.used.size == resources.size }
+
   var used = List<Total>()
   for at, resource in resources {
     total = @used[at] + amounts[at]
@@ -99,6 +121,10 @@ fn keep_if_best<K: Key + Copy + Owned>(
   resources: [Resource<K>],
   later: [Total],
 ) {
+  proved require later.size == resources.size, added.used.size == resources.size
+  proved require every draft in kept { draft.used.size == resources.size }
+  claim every draft in kept { draft.used.size == resources.size }
+
   if kept.any(draft => draft.is_as_good(added, resources, later)) { return }
   kept.retain(draft => not added.is_as_good(draft, resources, later))
   kept.push(added)
@@ -106,6 +132,8 @@ fn keep_if_best<K: Key + Copy + Owned>(
 
 // Whether this draft does at least as well as the other, whatever the later jobs take.
 fn Draft.is_as_good(self, other: Draft<K>, resources: [Resource<K>], later: [Total]) -> Bool {
+  proved require @used.size == other.used.size == later.size == resources.size
+
   // All costs that are too large are equally bad.
   other_cost = other.cost else return @has_as_much_room(other, resources, later)
   cost = @cost else return false
@@ -125,6 +153,8 @@ fn Draft.is_as_good(self, other: Draft<K>, resources: [Resource<K>], later: [Tot
 
 // Whether this draft stays within the capacities wherever the other one does.
 fn Draft.has_as_much_room(self, other: Draft<K>, resources: [Resource<K>], later: [Total]) -> Bool {
+  proved require @used.size == other.used.size == later.size == resources.size
+
   for at, resource in resources {
     if @used[at] > other.used[at] and @used[at] + later[at] > resource.capacity { return false }
   }
@@ -135,6 +165,8 @@ fn Draft.has_as_much_room(self, other: Draft<K>, resources: [Resource<K>], later
 // Whether this draft buys the same as the other, or less of the first resource where they differ,
 // even if the later jobs take what's worst for it.
 fn Draft.wins_ties(self, other: Draft<K>, resources: [Resource<K>], later: [Total]) -> Bool {
+  proved require @used.size == other.used.size == later.size == resources.size
+
   for at, resource in resources {
     worst = if @used[at] > other.used[at] { later[at] } else { 0 }
     mine = resource.bought(@used[at] + worst)
@@ -154,4 +186,16 @@ fn Picks.list(self) -> List<Bundle<K>> {
 
   bundles.reverse()
   bundles
+}
+
+spec fn most_in<K: Key + Copy + Owned>(bundles: [Bundle<K>], key: K) -> Int {
+  claim result >= 0
+  claim every bundle in bundles { bundle.amount(key) <= result }
+
+  last = bundles.last() else return 0
+  max(most_in(bundles[..bundles.size - 1], key), last.amount(key))
+}
+
+spec fn most_over<K: Key + Copy + Owned>(jobs: [Requirement<K>], key: K) -> Int {
+  jobs.sum(job => most_in(job.bundles(), key))
 }

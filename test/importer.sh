@@ -13,7 +13,7 @@ stet add "$package" local/enough
 cat > src/main.stet <<'END'
 must not panic
 
-import local/enough { Bundle, Requirement }
+import local/enough { Bundle, Offer, Plan, Requirement }
 
 data Part { name: Text, size: Int }
 
@@ -33,6 +33,11 @@ fn print_everything<K: Key + Copy + Owned + Shown>(key: K, pairs: [(K, Int)]) {
   for high in a.largest_insufficient() {
     Console.print("{high} {high.limit(key) is none} {high.limits.size} {high.allows(held)}")
     for low in b.largest_insufficient() { Console.print("{high.contains(low)} {high == low}") }
+  }
+
+  offers = pairs.map(((offered, price)) => Offer { key: offered, price, limit: pairs.size })
+  if Plan.cheapest([a, b], held, offers) is some(plan) {
+    Console.print("{plan} {plan.bundles} {plan.purchase} {plan.cost} {plan.left} {plan == plan}")
   }
 }
 
