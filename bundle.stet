@@ -147,9 +147,31 @@ pub fn supply<K: Key + Copy + Owned>(
   bundles: [Bundle<K>],
   holdings: Bundle<K>,
 ) -> (Bundle<K>, Bundle<K>) fails AmountError<K> {
+  claim if succeeds {
+    every key: K {
+      result.0.amount(key) == to_buy(bundles, holdings, key)
+        and result.1.amount(key) == max(holdings.amount(key) - total_of(bundles, key), 0)
+    }
+  }
+
+  claim never fails :negative(_)
+  claim if fails :too_large(key) { to_buy(bundles, holdings, key) > Int.max_value() }
+
   var purchase = Bundle<K>.empty(), spent = Bundle<K>.empty()
-  for bundle in bundles {
+  for at, bundle in bundles {
+    invariant every key: K {
+      purchase.amount(key) == to_buy(bundles[..at], holdings, key)
+        and spent.amount(key) == min(total_of(bundles[..at], key), holdings.amount(key))
+    }
+
     for key, amount in bundle.amounts {
+      invariant every other: K {
+        used = total_of(bundles[..at], other)
+          + if _rest.has(other) { 0 } else { bundle.amount(other) }
+        purchase.amount(other) == max(used - holdings.amount(other), 0)
+          and spent.amount(other) == min(used, holdings.amount(other))
+      }
+
       on_hand = min(amount, max(holdings.amount(key) - spent.amount(key), 0))
       spent.add(key, on_hand)
       purchase.add(key, amount - on_hand)
@@ -167,6 +189,21 @@ fn Bundle.add(edit self, key: K, amount: Amount) fails AmountError<K> {
 // Whether this bundle has room for two others side by side. The sums here are exact.
 pub spec fn Bundle.contains_sum(self, first: Bundle<K>, second: Bundle<K>) -> Bool {
   every key: K { @amount(key) >= first.amount(key) + second.amount(key) }
+}
+
+pub spec fn total_of<K: Key + Copy + Owned>(bundles: [Bundle<K>], key: K) -> Int {
+  claim result >= 0
+
+  bundles.sum(bundle => bundle.amount(key))
+}
+
+// How much of a key these bundles together need beyond the holdings.
+pub spec fn to_buy<K: Key + Copy + Owned>(
+  bundles: [Bundle<K>],
+  holdings: Bundle<K>,
+  key: K,
+) -> Int {
+  max(total_of(bundles, key) - holdings.amount(key), 0)
 }
 
 // Whether a and b together are within c and d together, and have less of something.

@@ -1,6 +1,7 @@
 // What a search has to know about each key that the jobs use.
 
-import ./bundle { Amount, Bundle }
+import ./bundle { Amount, Bundle, to_buy, total_of }
+import ./choice { can_buy, cost_of, is_choice }
 import ./enough { Requirement }
 import ./offer { Offer, are_valid }
 
@@ -21,9 +22,44 @@ pub fn resources_of<K: Key + Copy + Owned>(
   offers: [Offer<K>],
 ) -> List<Resource<K>> {
   proved require are_valid(offers)
+  claim every resource in result { resource.held == holdings.amount(resource.key) }
+  claim every key: K {
+    if is_used(jobs, key) { is_listed(result, key) }
+  }
+
+  claim every choice: List<Bundle<K>> {
+    if is_choice(jobs, choice) { fits(result, choice) == can_buy(choice, holdings, offers) }
+  }
+
+  claim every choice: List<Bundle<K>> {
+    if is_choice(jobs, choice) { charge(result, choice) == cost_of(choice, holdings, offers) }
+  }
 
   var unlisted = keys_of(jobs), resources = List<Resource<K>>()
-  for offer in offers {
+  for at, offer in offers {
+    invariant every key: K {
+      unlisted.has(key) == (is_used(jobs, key) and not is_offered(offers[..at], key))
+    }
+
+    invariant every key: K {
+      if is_used(jobs, key) { unlisted.has(key) or is_listed(resources, key) }
+    }
+
+    invariant every resource in resources { is_described(resource, holdings, offers) }
+    invariant every choice: List<Bundle<K>> {
+      if is_choice(jobs, choice) {
+        charge(resources, choice) == cost_of(choice, holdings, offers[..at])
+      }
+    }
+
+    prove every choice: List<Bundle<K>> {
+      if is_choice(jobs, choice) and not is_used(jobs, offer.key) {
+        total_of(choice, offer.key) == 0
+      }
+    } by {
+      unused_key_is_not_chosen(jobs, choice, offer.key)
+    }
+
     if not unlisted.swap_remove(offer.key) { continue }
     held = holdings.amount(offer.key)
     capacity = if offer.limit is some(limit) { i128(held) + limit } else { unlimited }
@@ -31,17 +67,43 @@ pub fn resources_of<K: Key + Copy + Owned>(
   }
 
   for key in unlisted {
+    invariant every other: K {
+      if is_used(jobs, other) { _rest.has(other) or is_listed(resources, other) }
+    }
+
+    invariant every resource in resources { is_described(resource, holdings, offers) }
+    invariant every choice: List<Bundle<K>> {
+      if is_choice(jobs, choice) {
+        charge(resources, choice) == cost_of(choice, holdings, offers)
+      }
+    }
+
     held = holdings.amount(key)
     resources.push(Resource { key, held, price: 0, capacity: held })
+  }
+
+  prove every choice: List<Bundle<K>> {
+    if is_choice(jobs, choice) { fits(resources, choice) == can_buy(choice, holdings, offers) }
+  } by {
+    fits_if_for_sale(resources, jobs, holdings, offers, choice)
   }
 
   resources
 }
 
 fn keys_of<K: Key + Copy + Owned>(jobs: [Requirement<K>]) -> Set<K> {
+  claim every key: K { result.has(key) == is_used(jobs, key) }
+
   var keys = Set<K>()
-  for job in jobs {
-    for bundle in job.bundles() {
+  for i, job in jobs {
+    invariant every key: K { keys.has(key) == is_used(jobs[..i], key) }
+
+    for j, bundle in job.bundles() {
+      invariant every key: K {
+        keys.has(key)
+          == (is_used(jobs[..i], key) or any done in job.bundles()[..j] { done.amounts.has(key) })
+      }
+
       for key, _ in bundle.amounts { keys.add(key) }
     }
   }
@@ -69,4 +131,85 @@ pub fn cost_of_using<K: Owned>(resources: [Resource<K>], used: [Total]) -> Amoun
   }
 
   cost
+}
+
+// Whether a choice stays within every capacity.
+pub spec fn fits<K: Key + Copy + Owned>(resources: [Resource<K>], choice: [Bundle<K>]) -> Bool {
+  every resource in resources { total_of(choice, resource.key) <= resource.capacity }
+}
+
+pub spec fn Resource.bought_for<K: Key + Copy + Owned>(self, choice: [Bundle<K>]) -> Int {
+  max(total_of(choice, @key) - @held, 0)
+}
+
+// What a choice costs, however large that is.
+pub spec fn charge<K: Key + Copy + Owned>(resources: [Resource<K>], choice: [Bundle<K>]) -> Int {
+  resources.sum(resource => resource.price * resource.bought_for(choice))
+}
+
+pub spec fn is_used<K: Key + Copy + Owned>(jobs: [Requirement<K>], key: K) -> Bool {
+  any job in jobs {
+    any bundle in job.bundles() { bundle.amounts.has(key) }
+  }
+}
+
+pub spec fn is_listed<K: Key + Copy + Owned>(resources: [Resource<K>], key: K) -> Bool {
+  any resource in resources { resource.key == key }
+}
+
+spec fn is_offered<K: Key + Copy + Owned>(offers: [Offer<K>], key: K) -> Bool {
+  any offer in offers { offer.key == key }
+}
+
+// Whether a resource has what the holdings and the offers say about its key.
+spec fn is_described<K: Key + Copy + Owned>(
+  resource: Resource<K>,
+  holdings: Bundle<K>,
+  offers: [Offer<K>],
+) -> Bool {
+  resource.held == holdings.amount(resource.key)
+    and (is_offered(offers, resource.key) or resource.capacity == resource.held)
+    and every offer in offers {
+      if offer.key == resource.key {
+        resource.capacity
+          == if offer.limit is some(limit) { resource.held + limit } else { unlimited }
+      }
+    }
+}
+
+pub proof fn unused_key_is_not_chosen<K: Key + Copy + Owned>(
+  jobs: [Requirement<K>],
+  choice: [Bundle<K>],
+  key: K,
+) {
+  require is_choice(jobs, choice)
+  claim is_used(jobs, key) or total_of(choice, key) == 0
+
+  if not is_used(jobs, key) {
+    prove every bundle in choice { bundle.amount(key) == 0 }
+  }
+}
+
+proof fn fits_if_for_sale<K: Key + Copy + Owned>(
+  resources: [Resource<K>],
+  jobs: [Requirement<K>],
+  holdings: Bundle<K>,
+  offers: [Offer<K>],
+  choice: [Bundle<K>],
+) {
+  require are_valid(offers), is_choice(jobs, choice), choice.size <= 1 << 56
+  require every resource in resources { is_described(resource, holdings, offers) }
+  require every key: K {
+    if is_used(jobs, key) { is_listed(resources, key) }
+  }
+
+  claim fits(resources, choice) == can_buy(choice, holdings, offers)
+
+  prove every key: K { is_used(jobs, key) or total_of(choice, key) == 0 } by {
+    unused_key_is_not_chosen(jobs, choice, key)
+  }
+
+  prove every key: K { total_of(choice, key) <= unlimited } by {
+    sum_bounds(choice, bundle => bundle.amount(key), 0, Int.max_value())
+  }
 }
