@@ -9,6 +9,7 @@
 import ./bundle { Amount, Bundle }
 import ./enough { Requirement }
 import ./offer { Offer, are_valid }
+import ./ranking
 import ./resource { Resource, Total, cost_of_using, resources_of }
 
 // A bundle for each job, and what they cost. That's none if it's too large.
