@@ -1,7 +1,7 @@
 // The terms that the claims about plans are written in. A choice is a list with a bundle for each
 // job. Nothing here runs, and its arithmetic is exact.
 
-import ./bundle { Bundle, to_buy }
+import ./bundle { Amount, Bundle, to_buy }
 import ./enough { Requirement }
 import ./offer { Offer }
 
@@ -30,4 +30,45 @@ pub spec fn cost_of<K: Key + Copy + Owned>(
   offers: [Offer<K>],
 ) -> Int {
   offers.sum(offer => offer.price * to_buy(choice, holdings, offer.key))
+}
+
+// Whether a stored cost is the true one, or none because that's too large.
+pub spec fn is_exactly(stored: Amount?, cost: Int) -> Bool {
+  if stored is some(amount) { amount == cost } else { cost > Int.max_value() }
+}
+
+// Whether a choice gives each job one of its bundles, and buys only what's for sale.
+pub spec fn is_allowed<K: Key + Copy + Owned>(
+  jobs: [Requirement<K>],
+  choice: [Bundle<K>],
+  holdings: Bundle<K>,
+  offers: [Offer<K>],
+) -> Bool {
+  is_choice(jobs, choice) and can_buy(choice, holdings, offers)
+}
+
+// Whether the first choice's purchase is a strict part of the second's.
+pub spec fn buys_less<K: Key + Copy + Owned>(
+  first: [Bundle<K>],
+  second: [Bundle<K>],
+  holdings: Bundle<K>,
+) -> Bool {
+  (every key: K {
+    to_buy(first, holdings, key) <= to_buy(second, holdings, key)
+  }) and any key: K { to_buy(first, holdings, key) < to_buy(second, holdings, key) }
+}
+
+// Whether a choice is allowed, and no other that's allowed costs less or buys a strict part of it.
+pub spec fn is_best<K: Key + Copy + Owned>(
+  jobs: [Requirement<K>],
+  choice: [Bundle<K>],
+  holdings: Bundle<K>,
+  offers: [Offer<K>],
+) -> Bool {
+  is_allowed(jobs, choice, holdings, offers) and every rival: List<Bundle<K>> {
+    if is_allowed(jobs, rival, holdings, offers) {
+      cost_of(choice, holdings, offers) <= cost_of(rival, holdings, offers)
+        and not buys_less(rival, choice, holdings)
+    }
+  }
 }

@@ -2,7 +2,9 @@
 // Nothing here runs.
 
 import ./bundle { Bundle, total_of }
-import ./resource { Resource, Total, charge, fits }
+import ./choice { buys_less, is_choice }
+import ./enough { Requirement }
+import ./resource { Resource, Total, charge, fits, is_listed, is_used, unused_key_is_not_chosen }
 
 // Whether a is within the capacities and ranks at least as high as b. All costs that are too large
 // rank the same.
@@ -116,7 +118,10 @@ pub proof fn dominating_is_transitive<K: Key + Copy + Owned>(
   b: [Bundle<K>],
   c: [Bundle<K>],
 ) {
+  about dominates(resources, later, a, b), dominates(resources, later, b, c)
+
   require dominates(resources, later, a, b), dominates(resources, later, b, c)
+
   claim dominates(resources, later, a, c)
 
   prove every rest: List<Bundle<K>> {
@@ -255,5 +260,30 @@ pub proof fn a_safe_lead_dominates<K: Key + Copy + Owned>(
       using_more_costs_more(resources, b, b + rest)
       savings_bound_the_gap(resources, later, resources.size, a, b, rest)
     }
+  }
+}
+
+// This is why the best choice buys nothing needless.
+pub proof fn a_part_ranks_higher<K: Key + Copy + Owned>(
+  resources: [Resource<K>],
+  jobs: [Requirement<K>],
+  holdings: Bundle<K>,
+  part: [Bundle<K>],
+  whole: [Bundle<K>],
+) {
+  require is_choice(jobs, whole), charge(resources, whole) <= Int.max_value()
+  require every resource in resources { resource.held == holdings.amount(resource.key) }
+  require every key: K {
+    if is_used(jobs, key) { is_listed(resources, key) }
+  }
+
+  claim if buys_less(part, whole, holdings) { not is_no_worse(resources, whole, part) }
+
+  if buys_less(part, whole, holdings) {
+    prove every key: K { is_used(jobs, key) or total_of(whole, key) == 0 } by {
+      unused_key_is_not_chosen(jobs, whole, key)
+    }
+
+    using_more_costs_more(resources, part, whole)
   }
 }

@@ -1,7 +1,7 @@
 // What a search has to know about each key that the jobs use.
 
 import ./bundle { Amount, Bundle, to_buy, total_of }
-import ./choice { can_buy, cost_of, is_choice }
+import ./choice { can_buy, cost_of, is_choice, is_exactly }
 import ./enough { Requirement }
 import ./offer { Offer, are_valid }
 
@@ -121,17 +121,41 @@ pub fn Resource.useful(self, used: Total, later: Total) -> Amount {
 }
 
 // What it costs to use this much of each resource, or none if that's too large.
-pub fn cost_of_using<K: Owned>(resources: [Resource<K>], used: [Total]) -> Amount? {
+pub fn cost_of_using<K: Key + Copy + Owned>(resources: [Resource<K>], used: [Total]) -> Amount? {
   require used.size == resources.size
+  claim every choice: Unbounded<K> {
+    if is_usage(resources, used, choice.bundles) {
+      is_exactly(result, charge(resources, choice.bundles))
+    }
+  }
 
   var cost: Amount = 0
   for at, resource in resources {
+    invariant every choice: Unbounded<K> {
+      if is_usage(resources, used, choice.bundles) {
+        cost == charge(resources[..at], choice.bundles)
+      }
+    }
+
+    prove every choice: Unbounded<K> {
+      if is_usage(resources, used, choice.bundles) {
+        charge(resources, choice.bundles)
+          >= cost + resource.price * resource.bought_for(choice.bundles)
+      }
+    } by {
+      prove charge(resources, choice.bundles)
+        == charge(resources[..at + 1], choice.bundles) + charge(resources[at + 1..], choice.bundles)
+    }
+
     charge = try resource.bought(used[at]).checked_mul(resource.price)
     cost = try Amount.of(try charge.checked_add(cost))
   }
 
   cost
 }
+
+// A list of any size, for claims about lists that only a proof builds.
+pub spec data Unbounded<K: Key + Copy + Owned> { bundles: List<Bundle<K>> }
 
 // Whether a choice stays within every capacity.
 pub spec fn fits<K: Key + Copy + Owned>(resources: [Resource<K>], choice: [Bundle<K>]) -> Bool {
@@ -144,7 +168,19 @@ pub spec fn Resource.bought_for<K: Key + Copy + Owned>(self, choice: [Bundle<K>]
 
 // What a choice costs, however large that is.
 pub spec fn charge<K: Key + Copy + Owned>(resources: [Resource<K>], choice: [Bundle<K>]) -> Int {
+  claim result >= 0
+
   resources.sum(resource => resource.price * resource.bought_for(choice))
+}
+
+// Whether this is how much a choice uses of each resource.
+pub spec fn is_usage<K: Key + Copy + Owned>(
+  resources: [Resource<K>],
+  used: [Total],
+  choice: [Bundle<K>],
+) -> Bool {
+  used.size == resources.size
+    and every at, resource in resources { used[at] == total_of(choice, resource.key) }
 }
 
 pub spec fn is_used<K: Key + Copy + Owned>(jobs: [Requirement<K>], key: K) -> Bool {

@@ -6,11 +6,18 @@
 // Of two choices with the same cost, the better is the one that buys less of the first resource
 // where they differ. That's why the best one buys nothing needless, even at a price of 0.
 
-import ./bundle { Amount, Bundle }
+part proofs/search
+
+import ./bundle { Amount, Bundle, total_of }
+import ./choice { cost_of, is_allowed, is_best, is_choice, is_exactly }
 import ./enough { Requirement }
 import ./offer { Offer, are_valid }
-import ./ranking
-import ./resource { Resource, Total, cost_of_using, resources_of }
+import ./ranking {
+  always_comes_first, comes_first, dominates, has_room, is_no_worse, is_within, savings,
+}
+import ./resource {
+  Resource, Total, Unbounded, charge, cost_of_using, fits, is_usage, resources_of,
+}
 
 // A bundle for each job, and what they cost. That's none if it's too large.
 pub data Choice<K: Key + Copy + Owned> { bundles: List<Bundle<K>>, cost: Amount? }
@@ -28,6 +35,21 @@ pub fn best_choice<K: Key + Copy + Owned>(
   offers: [Offer<K>],
 ) -> Choice<K>? {
   proved require are_valid(offers)
+  claim if result is some(best) {
+    is_allowed(jobs, best.bundles, holdings, offers)
+      and is_exactly(best.cost, cost_of(best.bundles, holdings, offers))
+  }
+
+  claim if result is some(best) and best.cost is not none {
+    is_best(jobs, best.bundles, holdings, offers)
+  }
+
+  claim every rival: List<Bundle<K>> {
+    if is_allowed(jobs, rival, holdings, offers) {
+      result is some(best)
+        and (best.cost is not none or cost_of(rival, holdings, offers) > Int.max_value())
+    }
+  }
 
   resources = resources_of(jobs, holdings, offers)
 
@@ -39,14 +61,46 @@ pub fn best_choice<K: Key + Copy + Owned>(
   for done, job in jobs {
     invariant later.size == resources.size
     invariant every at, resource in resources { later[at] == most_over(jobs[done..], resource.key) }
-    invariant every draft in drafts { draft.used.size == resources.size }
+    invariant every draft in drafts {
+      draft.is_right(resources) and is_choice(jobs[..done], draft.picks.items())
+    }
+
+    invariant every rival: List<Bundle<K>> {
+      if is_choice(jobs, rival) and fits(resources, rival) {
+        can_match(drafts, resources, rival, done)
+      }
+    }
+
+    invariant done < jobs.size or drafts.size <= 1
 
     later = List.filled_by(resources.size, at => later[at] - most_for(job, resources[at].key))
+    spec shorter = drafts
     drafts = extend_all(drafts, job, resources, later)
+    prove every rival: List<Bundle<K>> {
+      if is_choice(jobs, rival) and fits(resources, rival) {
+        can_match(drafts, resources, rival, done + 1)
+      }
+    } by {
+      still_matches(shorter, drafts, jobs, resources, later, rival, done)
+    }
   }
 
   // With no jobs to come, any two drafts can be compared, so at most one is left.
   best = try drafts.first()
+  prove every rival: List<Bundle<K>> {
+    if is_allowed(jobs, rival, holdings, offers) {
+      is_no_worse(resources, best.picks.items(), rival)
+    }
+  }
+
+  prove every rival: List<Bundle<K>> {
+    if is_allowed(jobs, rival, holdings, offers) and best.cost is not none {
+      not choice.buys_less(rival, best.picks.items(), holdings)
+    }
+  } by {
+    ranking.a_part_ranks_higher(resources, jobs, holdings, rival, best.picks.items())
+  }
+
   Choice { bundles: best.picks.list(), cost: best.cost }
 }
 
@@ -79,14 +133,37 @@ fn extend_all<K: Key + Copy + Owned>(
   later: [Total],
 ) -> List<Draft<K>> {
   proved require later.size == resources.size
-  proved require every draft in drafts { draft.used.size == resources.size }
-  claim every draft in result { draft.used.size == resources.size }
+  proved require every draft in drafts { draft.is_right(resources) }
+  claim every longer in result {
+    longer.is_right(resources) and extends_one(longer, drafts, job)
+  }
+
+  claim every bundle in job.bundles() { covers_each(result, resources, later, drafts, bundle) }
+  claim if is_last(later) { result.size <= 1 }
 
   var kept = List<Draft<K>>()
-  for bundle in job.bundles() {
+  for i, bundle in job.bundles() {
+    invariant every longer in kept {
+      longer.is_right(resources) and extends_one(longer, drafts, job)
+    }
+
+    invariant every done in job.bundles()[..i] { covers_each(kept, resources, later, drafts, done) }
+    invariant if is_last(later) { kept.size <= 1 }
+
     pick = Frozen.of(bundle)
     amounts = resources.map(resource => bundle.amount(resource.key))
-    for draft in drafts {
+    for j, draft in drafts {
+      invariant every longer in kept {
+        longer.is_right(resources) and extends_one(longer, drafts, job)
+      }
+
+      invariant every done in job.bundles()[..i] {
+        covers_each(kept, resources, later, drafts, done)
+      }
+
+      invariant covers_each(kept, resources, later, drafts[..j], bundle)
+      invariant if is_last(later) { kept.size <= 1 }
+
       if draft.extended(pick, amounts, resources) is some(longer) {
         keep_if_best(edit kept, longer, resources, later)
       }
@@ -103,11 +180,18 @@ fn Draft.extended(
   amounts: [Amount],
   resources: [Resource<K>],
 ) -> Draft<K>? {
-  proved require @used.size == resources.size, amounts.size == resources.size
-  claim if result is some(longer) { longer.used.size == resources.size }
+  proved require @is_right(resources), amounts.size == resources.size
+  proved require every at, resource in resources { amounts[at] == pick.value.amount(resource.key) }
+  claim (result is not none) == fits(resources, @picks.items() + [pick.value])
+  claim if result is some(longer) {
+    longer.is_right(resources) and identical(longer.picks.items(), @picks.items() + [pick.value])
+  }
 
   var used = List<Total>()
   for at, resource in resources {
+    invariant is_usage(resources[..at], used, @picks.items() + [pick.value])
+    invariant fits(resources[..at], @picks.items() + [pick.value])
+
     total = @used[at] + amounts[at]
     if total > resource.capacity { return none }
     used.push(total)
@@ -122,18 +206,53 @@ fn keep_if_best<K: Key + Copy + Owned>(
   resources: [Resource<K>],
   later: [Total],
 ) {
-  proved require later.size == resources.size, added.used.size == resources.size
-  proved require every draft in kept { draft.used.size == resources.size }
-  claim every draft in kept { draft.used.size == resources.size }
+  proved require later.size == resources.size, added.is_right(resources)
+  proved require every draft in kept { draft.is_right(resources) }
+  claim every draft in kept {
+    identical(draft, old added) or any before in old kept { identical(draft, before) }
+  }
+
+  claim covers(kept, resources, later, (old added).picks.items())
+  claim every start: Unbounded<K> {
+    if covers(old kept, resources, later, start.bundles) {
+      covers(kept, resources, later, start.bundles)
+    }
+  }
+
+  claim if is_last(later) and (old kept).size <= 1 { kept.size <= 1 }
 
   if kept.any(draft => draft.is_as_good(added, resources, later)) { return }
+  prove every draft in kept {
+    every start: Unbounded<K> {
+      if dominates(resources, later, added.picks.items(), draft.picks.items())
+          and dominates(resources, later, draft.picks.items(), start.bundles) {
+        dominates(resources, later, added.picks.items(), start.bundles)
+      }
+    }
+  }
+
   kept.retain(draft => not added.is_as_good(draft, resources, later))
   kept.push(added)
 }
 
 // Whether this draft does at least as well as the other, whatever the later jobs take.
 fn Draft.is_as_good(self, other: Draft<K>, resources: [Resource<K>], later: [Total]) -> Bool {
-  proved require @used.size == other.used.size == later.size == resources.size
+  proved require @is_right(resources), other.is_right(resources), later.size == resources.size
+  claim if result {
+    dominates(resources, later, @picks.items(), other.picks.items())
+  }
+
+  claim if is_last(later) {
+    if result {
+      is_no_worse(resources, @picks.items(), other.picks.items())
+    } else {
+      is_no_worse(resources, other.picks.items(), @picks.items())
+    }
+  }
+
+  claim if is_last(later) and is_no_worse(resources, @picks.items(), other.picks.items()) { result }
+
+  proof ranking.a_safe_lead_dominates(resources, later, @picks.items(), other.picks.items())
 
   // All costs that are too large are equally bad.
   other_cost = other.cost else return @has_as_much_room(other, resources, later)
@@ -143,10 +262,14 @@ fn Draft.is_as_good(self, other: Draft<K>, resources: [Resource<K>], later: [Tot
   // At worst, this draft has to buy whatever the other one still has on hand beyond its own.
   var lead: Amount = other_cost - cost
   for at, resource in resources {
+    invariant lead
+      == other_cost - cost - savings(resources, later, at, @picks.items(), other.picks.items())
+    invariant if is_last(later) { lead == other_cost - cost }
+
     behind = resource.useful(other.used[at], later[at]) - resource.useful(@used[at], later[at])
-    charge = i128(max(behind, 0)) * resource.price
-    if charge > lead { return false }
-    lead -= Int(charge)
+    extra = i128(max(behind, 0)) * resource.price
+    if extra > lead { return false }
+    lead -= Int(extra)
   }
 
   lead > 0 or @wins_ties(other, resources, later)
@@ -154,7 +277,8 @@ fn Draft.is_as_good(self, other: Draft<K>, resources: [Resource<K>], later: [Tot
 
 // Whether this draft stays within the capacities wherever the other one does.
 fn Draft.has_as_much_room(self, other: Draft<K>, resources: [Resource<K>], later: [Total]) -> Bool {
-  proved require @used.size == other.used.size == later.size == resources.size
+  proved require @is_right(resources), other.is_right(resources), later.size == resources.size
+  claim result == has_room(resources, later, @picks.items(), other.picks.items())
 
   for at, resource in resources {
     if @used[at] > other.used[at] and @used[at] + later[at] > resource.capacity { return false }
@@ -166,9 +290,32 @@ fn Draft.has_as_much_room(self, other: Draft<K>, resources: [Resource<K>], later
 // Whether this draft buys the same as the other, or less of the first resource where they differ,
 // even if the later jobs take what's worst for it.
 fn Draft.wins_ties(self, other: Draft<K>, resources: [Resource<K>], later: [Total]) -> Bool {
-  proved require @used.size == other.used.size == later.size == resources.size
+  proved require @is_right(resources), other.is_right(resources), later.size == resources.size
+  claim if result {
+    always_comes_first(resources, later, @picks.items(), other.picks.items())
+  }
+
+  claim if is_last(later) {
+    result == comes_first(resources, @picks.items(), other.picks.items())
+  }
+
+  claim if is_last(later) and not result {
+    comes_first(resources, other.picks.items(), @picks.items())
+  }
 
   for at, resource in resources {
+    invariant every rest: List<Bundle<K>> {
+      if is_within(resources, later, rest) {
+        ranking.buys_no_more(resources, at, @picks.items() + rest, other.picks.items() + rest)
+      }
+    }
+
+    invariant if is_last(later) {
+      every done in resources[..at] {
+        done.bought_for(@picks.items()) == done.bought_for(other.picks.items())
+      }
+    }
+
     worst = if @used[at] > other.used[at] { later[at] } else { 0 }
     mine = resource.bought(@used[at] + worst)
     theirs = resource.bought(other.used[at] + worst)
@@ -179,24 +326,16 @@ fn Draft.wins_ties(self, other: Draft<K>, resources: [Resource<K>], later: [Tota
 }
 
 fn Picks.list(self) -> List<Bundle<K>> {
+  claim identical(result, @items())
+
   var bundles = List<Bundle<K>>(), rest = self
   while rest is :after(earlier, pick) {
+    invariant identical(@items(), rest.items() + bundles.reversed())
+
     bundles.push(pick.value)
     rest = earlier.value
   }
 
   bundles.reverse()
   bundles
-}
-
-spec fn most_in<K: Key + Copy + Owned>(bundles: [Bundle<K>], key: K) -> Int {
-  claim result >= 0
-  claim every bundle in bundles { bundle.amount(key) <= result }
-
-  last = bundles.last() else return 0
-  max(most_in(bundles[..bundles.size - 1], key), last.amount(key))
-}
-
-spec fn most_over<K: Key + Copy + Owned>(jobs: [Requirement<K>], key: K) -> Int {
-  jobs.sum(job => most_in(job.bundles(), key))
 }
