@@ -141,12 +141,14 @@ pub fn is_sum_within<K: Key + Copy + Owned>(
     and b.amounts.all((key, amount) => amount - c.amount(key) <= d.amount(key) - a.amount(key))
 }
 
+pub data TooLarge<K: Owned> { key: K }
+
 // Supplies each bundle from the holdings for as long as they last. Returns what has to be bought
 // beyond them, and what's left of them. It never holds the bundles' total, which may be too large.
 pub fn supply<K: Key + Copy + Owned>(
   bundles: [Bundle<K>],
   holdings: Bundle<K>,
-) -> (Bundle<K>, Bundle<K>) fails AmountError<K> {
+) -> (Bundle<K>, Bundle<K>) fails TooLarge<K> {
   claim if succeeds {
     every key: K {
       result.0.amount(key) == to_buy(bundles, holdings, key)
@@ -154,8 +156,7 @@ pub fn supply<K: Key + Copy + Owned>(
     }
   }
 
-  claim never fails :negative(_)
-  claim if fails :too_large(key) { to_buy(bundles, holdings, key) > Int.max_value() }
+  claim if fails error { to_buy(bundles, holdings, error.key) > Int.max_value() }
 
   var purchase = Bundle<K>.empty(), spent = Bundle<K>.empty()
   for at, bundle in bundles {
@@ -173,8 +174,12 @@ pub fn supply<K: Key + Copy + Owned>(
       }
 
       on_hand = min(amount, max(holdings.amount(key) - spent.amount(key), 0))
-      spent.add(key, on_hand)
-      purchase.add(key, amount - on_hand)
+      {
+        spent.add(key, on_hand)
+        purchase.add(key, amount - on_hand)
+      } catch _ {
+        fail TooLarge { key }
+      }
     }
   }
 

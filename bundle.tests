@@ -80,5 +80,5 @@ test "supplying fails only if the purchase is too large, even where the total is
   most = Bundle<Text>.of([("cpu", Int.max_value())])
   one = Bundle<Text>.of([("cpu", 1)])
   expect supply([most, most], most) == (most, Bundle<Text>.empty())
-  expect supply([most, one, most], most) fails :too_large("cpu")
+  expect supply([most, one, most], most) fails TooLarge { key: "cpu" }
 }

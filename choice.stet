@@ -58,8 +58,8 @@ pub spec fn buys_less<K: Key + Copy + Owned>(
   }) and any key: K { to_buy(first, holdings, key) < to_buy(second, holdings, key) }
 }
 
-// Whether a choice is allowed, and no other that's allowed costs less or buys a strict part of it.
-pub spec fn is_best<K: Key + Copy + Owned>(
+// Whether a choice is allowed, and no other that's allowed costs less.
+pub spec fn is_cheapest<K: Key + Copy + Owned>(
   jobs: [Requirement<K>],
   choice: [Bundle<K>],
   holdings: Bundle<K>,
@@ -68,7 +68,22 @@ pub spec fn is_best<K: Key + Copy + Owned>(
   is_allowed(jobs, choice, holdings, offers) and every rival: List<Bundle<K>> {
     if is_allowed(jobs, rival, holdings, offers) {
       cost_of(choice, holdings, offers) <= cost_of(rival, holdings, offers)
-        and not buys_less(rival, choice, holdings)
     }
   }
+}
+
+// Whether a choice is one of the cheapest, and no other that's allowed buys a strict part of it.
+pub spec fn is_best<K: Key + Copy + Owned>(
+  jobs: [Requirement<K>],
+  choice: [Bundle<K>],
+  holdings: Bundle<K>,
+  offers: [Offer<K>],
+) -> Bool {
+  is_cheapest(jobs, choice, holdings, offers) and every rival: List<Bundle<K>> {
+    if is_allowed(jobs, rival, holdings, offers) { not buys_less(rival, choice, holdings) }
+  }
+}
+
+pub spec fn buys_too_much<K: Key + Copy + Owned>(choice: [Bundle<K>], holdings: Bundle<K>) -> Bool {
+  any key: K { to_buy(choice, holdings, key) > Int.max_value() }
 }

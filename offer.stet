@@ -25,28 +25,10 @@ PlanError<K: Owned + Shown> is Shown {
 
 // Fails for the first offer that has to be refused.
 pub fn check_offers<K: Key + Copy + Owned>(offers: [Offer<K>]) fails PlanError<K> {
+  claim if succeeds { offers.all(offer => is_in_range(offer)) }
+
   claim succeeds == are_valid(offers)
-  claim if fails :negative_price(key) {
-    any at, offer in offers {
-      are_valid(offers[..at]) and offer.key == key and offer.price < 0
-    }
-  }
-
-  claim if fails :negative_limit(key) {
-    any at, offer in offers {
-      are_valid(offers[..at]) and offer.key == key and has_negative_limit(offer)
-    }
-  }
-
-  claim if fails :second_offer(key) {
-    any at, offer in offers {
-      are_valid(offers[..at])
-        and offer.key == key
-        and any earlier in offers[..at] { earlier.key == key }
-    }
-  }
-
-  claim never fails :cost_too_large | :amount_too_large(_)
+  claim if fails error { is_first_fault(offers, error) }
 
   var offered = Set<K>()
   for at, offer in offers {
@@ -60,6 +42,11 @@ pub fn check_offers<K: Key + Copy + Owned>(offers: [Offer<K>]) fails PlanError<K
     if offered.has(offer.key) { fail :second_offer(offer.key) }
     offered.add(offer.key)
   }
+}
+
+// `are_valid` says this too, but guards can't rely on it in a program that imports the package.
+pub fn is_in_range<K: Owned>(offer: Offer<K>) -> Bool {
+  offer.price >= 0 and (offer.limit else 0) >= 0
 }
 
 // The same offer, with no more for sale than a bundle can hold.
@@ -77,4 +64,16 @@ pub spec fn are_valid<K: Key + Copy + Owned>(offers: [Offer<K>]) -> Bool {
     and every i, offer in offers {
       every j, other in offers { i == j or offer.key != other.key }
     }
+}
+
+// Whether the error gives the key of the first offer that has to be refused, and a true reason.
+pub spec fn is_first_fault<K: Key + Copy + Owned>(offers: [Offer<K>], error: PlanError<K>) -> Bool {
+  any at, offer in offers {
+    are_valid(offers[..at]) and match error {
+      :negative_price(key) => offer.key == key and offer.price < 0
+      :negative_limit(key) => offer.key == key and has_negative_limit(offer)
+      :second_offer(key) => offer.key == key and any earlier in offers[..at] { earlier.key == key }
+      :cost_too_large | :amount_too_large(_) => false
+    }
+  }
 }

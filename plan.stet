@@ -1,8 +1,9 @@
 // What to buy for a list of jobs, and which bundle each of them takes.
 
-import ./bundle { Amount, Bundle, supply }
+import ./bundle { Amount, Bundle, supply, to_buy, total_of }
+import ./choice { buys_too_much, can_buy, cost_of, is_allowed, is_best, is_cheapest }
 import ./enough { Requirement }
-import ./offer { Offer, PlanError, are_valid, capped, check_offers }
+import ./offer { Offer, PlanError, are_valid, capped, check_offers, is_first_fault, is_in_range }
 import ./search { best_choice }
 
 // It has one bundle for each job, in the jobs' order. The purchase is what those need beyond the
@@ -32,12 +33,73 @@ Plan<K: Key + Copy + Owned + Shown> is Shown {
 // something.
 pub fn Plan.cheapest(jobs: [Requirement<K>], holdings: Bundle<K>, offers: [Offer<K>]) -> Plan<K>?
     fails PlanError<K> {
+  claim if succeeds and result is some(plan) {
+    is_best(jobs, plan.bundles, holdings, offers)
+      and plan.cost == offers.sum(offer => offer.price * plan.purchase.amount(offer.key))
+      and every key: K {
+        plan.purchase.amount(key) == to_buy(plan.bundles, holdings, key)
+      }
+  }
+
+  // Nothing is counted twice or lost.
+  claim if succeeds and result is some(plan) {
+    every key: K {
+      holdings.amount(key) + plan.purchase.amount(key)
+        == total_of(plan.bundles, key) + plan.left.amount(key)
+    }
+  }
+
+  claim if succeeds and result is none {
+    every rival: List<Bundle<K>> { not is_allowed(jobs, rival, holdings, offers) }
+  }
+
+  claim if not are_valid(offers) { fails }
+  claim if fails error {
+    if are_valid(offers) {
+      error is :cost_too_large | :amount_too_large(_)
+    } else {
+      is_first_fault(offers, error)
+    }
+  }
+
+  claim if fails :cost_too_large {
+    (any rival: List<Bundle<K>> { is_allowed(jobs, rival, holdings, offers) })
+      and every rival: List<Bundle<K>> {
+        if is_allowed(jobs, rival, holdings, offers) {
+          cost_of(rival, holdings, offers) > Int.max_value()
+        }
+      }
+  }
+
+  claim if fails :amount_too_large(_) {
+    every rival: List<Bundle<K>> {
+      if is_cheapest(jobs, rival, holdings, offers) { buys_too_much(rival, holdings) }
+    }
+  }
+
+  claim if fails :amount_too_large(key) {
+    any rival: List<Bundle<K>> {
+      is_best(jobs, rival, holdings, offers)
+        and cost_of(rival, holdings, offers) <= Int.max_value()
+        and to_buy(rival, holdings, key) > Int.max_value()
+    }
+  }
+
   check_offers(offers)
   best = try best_choice(jobs, holdings, offers)
   cost = best.cost else fail :cost_too_large
   Plan.of(best.bundles, holdings, cost) catch :amount_too_large(key) {
     // Another choice may cost the same and fit. Ask again as if no more than that were for sale.
-    if choice_at_cost(jobs, holdings, offers.map(offer => capped(offer)), cost) is some(bundles) {
+    all_capped = offers.map(offer => capped(offer))
+    prove every rival: List<Bundle<K>> {
+      cost_of(rival, holdings, all_capped) == cost_of(rival, holdings, offers)
+        and can_buy(rival, holdings, all_capped)
+          == (can_buy(rival, holdings, offers) and not buys_too_much(rival, holdings))
+    } by {
+      capping_rules_out_large_amounts(rival, holdings, offers, all_capped)
+    }
+
+    if choice_at_cost(jobs, holdings, all_capped, cost) is some(bundles) {
       return Plan.of(bundles, holdings, cost)
     }
 
@@ -46,10 +108,19 @@ pub fn Plan.cheapest(jobs: [Requirement<K>], holdings: Bundle<K>, offers: [Offer
 }
 
 fn Plan.of(bundles: [Bundle<K>], holdings: Bundle<K>, cost: Amount) -> Plan<K> fails PlanError<K> {
-  (purchase, left) = supply(bundles, holdings) catch e {
-    :too_large(key) = e else never
-    fail :amount_too_large(key)
+  claim if succeeds { identical(result.bundles, bundles) and result.cost == cost }
+  claim if succeeds {
+    every key: K {
+      result.purchase.amount(key) == to_buy(bundles, holdings, key)
+        and result.left.amount(key) == max(holdings.amount(key) - total_of(bundles, key), 0)
+    }
   }
+
+  claim if fails error {
+    error is :amount_too_large(key) and to_buy(bundles, holdings, key) > Int.max_value()
+  }
+
+  (purchase, left) = supply(bundles, holdings) catch e { fail :amount_too_large(e.key) }
 
   Plan { bundles, purchase, cost, left }
 }
@@ -61,7 +132,17 @@ fn choice_at_cost<K: Key + Copy + Owned>(
   offers: [Offer<K>],
   cost: Amount,
 ) -> List<Bundle<K>>? {
+  require offers.all(offer => is_in_range(offer))
   proved require are_valid(offers)
+  claim if result is some(bundles) {
+    is_best(jobs, bundles, holdings, offers) and cost_of(bundles, holdings, offers) == cost
+  }
+
+  claim if result is none {
+    every rival: List<Bundle<K>> {
+      if is_cheapest(jobs, rival, holdings, offers) { cost_of(rival, holdings, offers) != cost }
+    }
+  }
 
   best = try best_choice(jobs, holdings, offers)
   if best.cost == cost { best.bundles } else { none }
@@ -76,7 +157,9 @@ fn unavoidable_key<K: Key + Copy + Owned>(
   cheapest: [Bundle<K>],
   cost: Amount,
 ) -> K? {
+  require offers.all(offer => is_in_range(offer))
   proved require are_valid(offers)
+  claim if result is some(key) { to_buy(cheapest, holdings, key) > Int.max_value() }
 
   for suspect in offers {
     used = cheapest.sum(bundle => i128(bundle.amount(suspect.key)))
@@ -87,4 +170,17 @@ fn unavoidable_key<K: Key + Copy + Owned>(
   }
 
   none
+}
+
+proof fn capping_rules_out_large_amounts<K: Key + Copy + Owned>(
+  choice: [Bundle<K>],
+  holdings: Bundle<K>,
+  offers: [Offer<K>],
+  all_capped: [Offer<K>],
+) {
+  require all_capped.size == offers.size
+  require every at, offer in offers { identical(all_capped[at], capped(offer)) }
+  claim cost_of(choice, holdings, all_capped) == cost_of(choice, holdings, offers)
+  claim can_buy(choice, holdings, all_capped)
+    == (can_buy(choice, holdings, offers) and not buys_too_much(choice, holdings))
 }

@@ -3,7 +3,7 @@
 import ./bundle { Amount, Bundle, to_buy, total_of }
 import ./choice { can_buy, cost_of, is_choice, is_exactly }
 import ./enough { Requirement }
-import ./offer { Offer, are_valid }
+import ./offer { Offer, are_valid, is_in_range }
 
 // No list is long enough for its amounts to add up to this.
 pub const unlimited: i128 = 1 << 120
@@ -21,6 +21,7 @@ pub fn resources_of<K: Key + Copy + Owned>(
   holdings: Bundle<K>,
   offers: [Offer<K>],
 ) -> List<Resource<K>> {
+  require offers.all(offer => is_in_range(offer))
   proved require are_valid(offers)
   claim every resource in result { resource.held == holdings.amount(resource.key) }
   claim every key: K {

@@ -11,7 +11,7 @@ part proofs/search
 import ./bundle { Amount, Bundle, total_of }
 import ./choice { cost_of, is_allowed, is_best, is_choice, is_exactly }
 import ./enough { Requirement }
-import ./offer { Offer, are_valid }
+import ./offer { Offer, are_valid, is_in_range }
 import ./ranking {
   always_comes_first, comes_first, dominates, has_room, is_no_worse, is_within, savings,
 }
@@ -34,6 +34,7 @@ pub fn best_choice<K: Key + Copy + Owned>(
   holdings: Bundle<K>,
   offers: [Offer<K>],
 ) -> Choice<K>? {
+  require offers.all(offer => is_in_range(offer))
   proved require are_valid(offers)
   claim if result is some(best) {
     is_allowed(jobs, best.bundles, holdings, offers)
@@ -60,6 +61,7 @@ pub fn best_choice<K: Key + Copy + Owned>(
   ]
   for done, job in jobs {
     invariant later.size == resources.size
+    invariant drafts.all(draft => draft.used.size == resources.size)
     invariant every at, resource in resources { later[at] == most_over(jobs[done..], resource.key) }
     invariant every draft in drafts {
       draft.is_right(resources) and is_choice(jobs[..done], draft.picks.items())
@@ -73,7 +75,11 @@ pub fn best_choice<K: Key + Copy + Owned>(
 
     invariant done < jobs.size or drafts.size <= 1
 
-    later = List.filled_by(resources.size, at => later[at] - most_for(job, resources[at].key))
+    // The difference is proved never to be negative, so `max` changes nothing. It's there because a
+    // program that imports this package can't use that proof to show that it won't panic.
+    prove every at, resource in resources { later[at] >= most_in(job.bundles(), resource.key) }
+    later =
+      List.filled_by(resources.size, at => max(later[at] - most_for(job, resources[at].key), 0))
     spec shorter = drafts
     drafts = extend_all(drafts, job, resources, later)
     prove every rival: List<Bundle<K>> {
@@ -132,7 +138,8 @@ fn extend_all<K: Key + Copy + Owned>(
   resources: [Resource<K>],
   later: [Total],
 ) -> List<Draft<K>> {
-  proved require later.size == resources.size
+  require later.size == resources.size, drafts.all(draft => draft.used.size == resources.size)
+  claim result.all(draft => draft.used.size == resources.size)
   proved require every draft in drafts { draft.is_right(resources) }
   claim every longer in result {
     longer.is_right(resources) and extends_one(longer, drafts, job)
@@ -143,6 +150,7 @@ fn extend_all<K: Key + Copy + Owned>(
 
   var kept = List<Draft<K>>()
   for i, bundle in job.bundles() {
+    invariant kept.all(longer => longer.used.size == resources.size)
     invariant every longer in kept {
       longer.is_right(resources) and extends_one(longer, drafts, job)
     }
@@ -153,6 +161,7 @@ fn extend_all<K: Key + Copy + Owned>(
     pick = Frozen.of(bundle)
     amounts = resources.map(resource => bundle.amount(resource.key))
     for j, draft in drafts {
+      invariant kept.all(longer => longer.used.size == resources.size)
       invariant every longer in kept {
         longer.is_right(resources) and extends_one(longer, drafts, job)
       }
@@ -180,7 +189,9 @@ fn Draft.extended(
   amounts: [Amount],
   resources: [Resource<K>],
 ) -> Draft<K>? {
-  proved require @is_right(resources), amounts.size == resources.size
+  require @used.size == amounts.size == resources.size
+  proved require @is_right(resources)
+  claim if result is some(longer) { longer.used.size == resources.size }
   proved require every at, resource in resources { amounts[at] == pick.value.amount(resource.key) }
   claim (result is not none) == fits(resources, @picks.items() + [pick.value])
   claim if result is some(longer) {
@@ -206,7 +217,10 @@ fn keep_if_best<K: Key + Copy + Owned>(
   resources: [Resource<K>],
   later: [Total],
 ) {
-  proved require later.size == resources.size, added.is_right(resources)
+  require added.used.size == later.size == resources.size
+  require kept.all(draft => draft.used.size == resources.size)
+  claim kept.all(draft => draft.used.size == resources.size)
+  proved require added.is_right(resources)
   proved require every draft in kept { draft.is_right(resources) }
   claim every draft in kept {
     identical(draft, old added) or any before in old kept { identical(draft, before) }
@@ -237,7 +251,8 @@ fn keep_if_best<K: Key + Copy + Owned>(
 
 // Whether this draft does at least as well as the other, whatever the later jobs take.
 fn Draft.is_as_good(self, other: Draft<K>, resources: [Resource<K>], later: [Total]) -> Bool {
-  proved require @is_right(resources), other.is_right(resources), later.size == resources.size
+  require @used.size == other.used.size == later.size == resources.size
+  proved require @is_right(resources), other.is_right(resources)
   claim if result {
     dominates(resources, later, @picks.items(), other.picks.items())
   }
@@ -277,7 +292,8 @@ fn Draft.is_as_good(self, other: Draft<K>, resources: [Resource<K>], later: [Tot
 
 // Whether this draft stays within the capacities wherever the other one does.
 fn Draft.has_as_much_room(self, other: Draft<K>, resources: [Resource<K>], later: [Total]) -> Bool {
-  proved require @is_right(resources), other.is_right(resources), later.size == resources.size
+  require @used.size == other.used.size == later.size == resources.size
+  proved require @is_right(resources), other.is_right(resources)
   claim result == has_room(resources, later, @picks.items(), other.picks.items())
 
   for at, resource in resources {
@@ -290,7 +306,8 @@ fn Draft.has_as_much_room(self, other: Draft<K>, resources: [Resource<K>], later
 // Whether this draft buys the same as the other, or less of the first resource where they differ,
 // even if the later jobs take what's worst for it.
 fn Draft.wins_ties(self, other: Draft<K>, resources: [Resource<K>], later: [Total]) -> Bool {
-  proved require @is_right(resources), other.is_right(resources), later.size == resources.size
+  require @used.size == other.used.size == later.size == resources.size
+  proved require @is_right(resources), other.is_right(resources)
   claim if result {
     always_comes_first(resources, later, @picks.items(), other.picks.items())
   }
