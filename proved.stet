@@ -1,6 +1,9 @@
 // Laws that compare several calls. This file is only here for its proofs, and can't be imported.
 
-import ./bundle { holding_only }
+part proofs/missing
+
+import ./bundle { holding_only, to_buy, total_of }
+import ./choice { can_buy, is_best, is_choice }
 import ./enough { Bundle, Ceiling, Offer, Plan, Requirement }
 
 // Every other claim is written in terms of these two lookups. Their claims are here and not on
@@ -104,6 +107,27 @@ pub proof fn no_ceiling_could_be_higher(need: Requirement<Text>, higher: Ceiling
     every listed in ceilings {
       if higher.contains(listed) and not listed.contains(higher) {
         any bundle in need.bundles() { higher.allows(bundle) }
+      }
+    }
+  }
+}
+
+// Wherever `then` can combine the jobs, a plan buys one of the minimum bundles that are missing.
+pub proof fn a_purchase_is_a_missing_minimum(
+  jobs: [Requirement<Text>],
+  held: Bundle<Text>,
+  offers: [Offer<Text>],
+) {
+  claim if Plan.cheapest(jobs, held, offers) returns some(plan) {
+    if one_after_another(jobs) returns combined {
+      if combined.remaining(held) returns missing { missing.bundles().has(plan.purchase) }
+    }
+  }
+
+  if Plan.cheapest(jobs, held, offers) returns some(plan) {
+    if one_after_another(jobs) returns combined {
+      if combined.remaining(held) returns missing {
+        is_a_missing_minimum(jobs, held, offers, plan, combined, missing)
       }
     }
   }
