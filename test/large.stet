@@ -1,6 +1,6 @@
 // Runs each operation on thousands of bundles or keys, where the right answer is known.
 
-import enough { Bundle, Requirement }
+import enough { Bundle, Offer, Plan, Requirement }
 
 type Stock = Bundle<Int>
 type Need = Requirement<Int>
@@ -12,6 +12,47 @@ fn splits(total: Size) -> Need {
 
 fn check(holds: Bool, what: Str) {
   if not holds { panic("wrong answer for {what}") }
+}
+
+// Keys 0 to 4 are small, large, license, gpu and ram.
+fn numbered_job(i: Size) -> Need {
+  Need.any_of([
+    Stock.of([(0, 2 + i % 7)]),
+    Stock.of([(1, 1 + i % 3), (2, 1 + i % 2)]),
+    Stock.of([(3, 1 + i % 2), (4, 1 + i % 9)]),
+  ])
+}
+
+fn check_in_a_second(jobs: [Need], holdings: Stock, offers: [Offer<Int>], cost: Int, what: Str) {
+  start = Clock.monotonic()
+  check(Plan.cheapest(jobs, holdings, offers)?.cost == cost, what)
+  if Clock.monotonic() - start >= 1s { panic("{what} took a second or more") }
+}
+
+fn check_plans() {
+  jobs = List.filled_by(200_000, i => numbered_job(i))
+  prices: List<Int> = [10, 25, 20, 30, 3]
+  offers = List.filled_by(prices.size, key => Offer<Int> { key, price: prices[key] })
+  holdings = Stock.of([(0, 20), (1, 6), (2, 4), (3, 4), (4, 16)])
+  check_in_a_second(jobs[..30], holdings, offers, 667, "30 jobs")
+  check_in_a_second(jobs[..1000], Stock.empty(), offers, 43_088, "1,000 jobs")
+
+  // What the jobs can't use up, or can't use at all, mustn't slow the search.
+  generous = offers.map(offer => Offer { ..offer, limit: 1_000_000 })
+  check_in_a_second(jobs[..30], holdings, generous, 667, "30 jobs with generous limits")
+  plenty = Stock.of(List.filled_by(5, key => (key, 1_000_000)))
+  check_in_a_second(jobs[..1000], plenty, [], 0, "1,000 jobs with plenty on hand")
+  catalog = offers + List.filled_by(100_000, i => Offer<Int> { key: 5 + i, price: 1 })
+  check_in_a_second(jobs[..1000], Stock.empty(), catalog, 43_088, "100,000 offers")
+
+  // With nothing held and no limits, each job just takes its cheapest bundle.
+  least = jobs.sum(
+    job => job.bundles()
+        .map(bundle => offers.sum(offer => offer.price * bundle.amount(offer.key)))
+        .min()
+      else 0
+  )
+  check(Plan.cheapest(jobs, Stock.empty(), offers)?.cost == least, "200,000 jobs")
 }
 
 fn main() {
@@ -35,4 +76,6 @@ fn main() {
   wide = Stock.of(List.filled_by(100_000, key => (key, 2)))
   need = Need.at_least(wide)
   check(need.then(need).remaining(wide) == need, "100,000 keys")
+
+  check_plans()
 }
