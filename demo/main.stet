@@ -1,6 +1,6 @@
 // Plans the hardware for two jobs, each of which can be run in two ways.
 
-import enough { Bundle, Requirement }
+import enough { Bundle, Offer, Plan, Requirement }
 
 type Resource = small | large | license | gpu
 type Stock = Bundle<Resource>
@@ -22,4 +22,12 @@ fn main() {
   Console.print("Still missing: {plan.remaining(on_hand)}")
 
   for ceiling in render.largest_insufficient() { Console.print("Too little to render: {ceiling}") }
+
+  offers: List<Offer<Resource>> = [
+    Offer { key: :small, price: 10 },
+    Offer { key: :gpu, price: 70, limit: 1 },
+  ]
+  if Plan.cheapest([render, train], on_hand, offers) is some(cheapest) {
+    Console.print("The cheapest way to run both:\n{cheapest}")
+  }
 }

@@ -15,5 +15,10 @@ test "the demo prints its plan" {
     `Still missing: {small: 1} or {license: 1, gpu: 1} or {large: 1, license: 1}`,
     `Too little to render: at most {small: 3, large: 0}`,
     `Too little to render: at most {small: 3, license: 0}`,
+    `The cheapest way to run both:`,
+    `job 1 takes {small: 4}`,
+    `job 2 takes {large: 1}`,
+    `buy {small: 1} for 10`,
+    `{} is left`,
   ]
 }
