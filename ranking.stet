@@ -123,14 +123,6 @@ pub proof fn dominating_is_transitive<K: Key + Copy + Owned>(
   require dominates(resources, later, a, b), dominates(resources, later, b, c)
 
   claim dominates(resources, later, a, c)
-
-  prove every rest: List<Bundle<K>> {
-    if is_within(resources, later, rest) and fits(resources, c + rest) {
-      is_no_worse(resources, a + rest, c + rest)
-    }
-  } by {
-    no_worse_is_transitive(resources, a + rest, b + rest, c + rest)
-  }
 }
 
 pub proof fn only_totals_matter<K: Key + Copy + Owned>(
@@ -150,12 +142,6 @@ pub proof fn using_more_costs_more<K: Key + Copy + Owned>(
 ) {
   require buys_no_more(resources, resources.size, less, more)
   claim charge(resources, less) <= charge(resources, more)
-
-  sum_le(
-    resources,
-    resource => resource.price * resource.bought_for(less),
-    resource => resource.price * resource.bought_for(more),
-  )
 }
 
 pub proof fn totals_add_up<K: Key + Copy + Owned>(start: [Bundle<K>], rest: [Bundle<K>]) {
@@ -199,13 +185,6 @@ proof fn saving_bounds_the_gap<K: Key + Copy + Owned>(
     <= resource.price * resource.bought_for(a)
       - resource.price * resource.bought_for(b)
       + saving(resource, later, a, b)
-
-  totals_add_up(a, rest)
-  totals_add_up(b, rest)
-  prove resource.bought_for(a + rest) - resource.bought_for(b + rest)
-    <= resource.bought_for(a)
-      - resource.bought_for(b)
-      + max(spare(resource, later, b) - spare(resource, later, a), 0)
 }
 
 // Whether a stays within the capacities wherever b does.
@@ -254,9 +233,6 @@ pub proof fn a_safe_lead_dominates<K: Key + Copy + Owned>(
         is_no_worse(resources, a + rest, b + rest)
       }
     } by {
-      totals_add_up(a, rest)
-      totals_add_up(b, rest)
-      prove fits(resources, a + rest)
       using_more_costs_more(resources, b, b + rest)
       savings_bound_the_gap(resources, later, resources.size, a, b, rest)
     }

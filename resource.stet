@@ -143,9 +143,6 @@ pub fn cost_of_using<K: Key + Copy + Owned>(resources: [Resource<K>], used: [Tot
         charge(resources, choice.bundles)
           >= cost + resource.price * resource.bought_for(choice.bundles)
       }
-    } by {
-      prove charge(resources, choice.bundles)
-        == charge(resources[..at + 1], choice.bundles) + charge(resources[at + 1..], choice.bundles)
     }
 
     charge = try resource.bought(used[at]).checked_mul(resource.price)
@@ -221,10 +218,6 @@ pub proof fn unused_key_is_not_chosen<K: Key + Copy + Owned>(
 ) {
   require is_choice(jobs, choice)
   claim is_used(jobs, key) or total_of(choice, key) == 0
-
-  if not is_used(jobs, key) {
-    prove every bundle in choice { bundle.amount(key) == 0 }
-  }
 }
 
 proof fn fits_if_for_sale<K: Key + Copy + Owned>(

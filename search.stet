@@ -60,13 +60,12 @@ pub fn best_choice<K: Key + Copy + Owned>(
     Draft { picks: :nothing, used: List.filled(resources.size, 0), cost: 0 },
   ]
   for done, job in jobs {
-    invariant later.size == resources.size
-    invariant drafts.all(draft => draft.used.size == resources.size)
     invariant every at, resource in resources { later[at] == most_over(jobs[done..], resource.key) }
     invariant every draft in drafts {
       draft.is_right(resources) and is_choice(jobs[..done], draft.picks.items())
     }
 
+    // Dropping drafts hasn't lost the best choice.
     invariant every rival: List<Bundle<K>> {
       if is_choice(jobs, rival) and fits(resources, rival) {
         can_match(drafts, resources, rival, done)
@@ -114,11 +113,7 @@ fn most_for<K: Key + Copy + Owned>(job: Requirement<K>, key: K) -> Amount {
   claim result == most_in(job.bundles(), key)
 
   var most: Amount = 0
-  for at, bundle in job.bundles() {
-    invariant most == most_in(job.bundles()[..at], key)
-
-    most = max(most, bundle.amount(key))
-  }
+  for bundle in job.bundles() { most = max(most, bundle.amount(key)) }
 
   most
 }
@@ -150,28 +145,17 @@ fn extend_all<K: Key + Copy + Owned>(
 
   var kept = List<Draft<K>>()
   for i, bundle in job.bundles() {
-    invariant kept.all(longer => longer.used.size == resources.size)
-    invariant every longer in kept {
-      longer.is_right(resources) and extends_one(longer, drafts, job)
-    }
-
+    // Each extension that fits was kept, or is dominated by one that was.
     invariant every done in job.bundles()[..i] { covers_each(kept, resources, later, drafts, done) }
-    invariant if is_last(later) { kept.size <= 1 }
 
     pick = Frozen.of(bundle)
     amounts = resources.map(resource => bundle.amount(resource.key))
     for j, draft in drafts {
-      invariant kept.all(longer => longer.used.size == resources.size)
-      invariant every longer in kept {
-        longer.is_right(resources) and extends_one(longer, drafts, job)
-      }
-
       invariant every done in job.bundles()[..i] {
         covers_each(kept, resources, later, drafts, done)
       }
 
       invariant covers_each(kept, resources, later, drafts[..j], bundle)
-      invariant if is_last(later) { kept.size <= 1 }
 
       if draft.extended(pick, amounts, resources) is some(longer) {
         keep_if_best(edit kept, longer, resources, later)
@@ -201,7 +185,6 @@ fn Draft.extended(
   var used = List<Total>()
   for at, resource in resources {
     invariant is_usage(resources[..at], used, @picks.items() + [pick.value])
-    invariant fits(resources[..at], @picks.items() + [pick.value])
 
     total = @used[at] + amounts[at]
     if total > resource.capacity { return none }

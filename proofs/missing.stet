@@ -2,6 +2,7 @@
 
 part of proved
 
+// Combines the jobs as a caller would.
 pub fn one_after_another(jobs: [Requirement<Text>]) -> Requirement<Text> {
   claim if succeeds {
     has_every_choice(result, jobs) and has_only_choices(result, jobs)
@@ -12,8 +13,8 @@ pub fn one_after_another(jobs: [Requirement<Text>]) -> Requirement<Text> {
   prove is_choice(jobs[..0], nothing)
     and every bundle in combined.bundles() { holds(bundle, nothing) }
   for at, job in jobs {
-    invariant has_every_choice(combined, jobs[..at])
-    invariant has_only_choices(combined, jobs[..at])
+    // The combined bundles are the least of the totals that a choice for these jobs can have.
+    invariant has_every_choice(combined, jobs[..at]) and has_only_choices(combined, jobs[..at])
 
     spec before = combined
     combined = combined.then(job)

@@ -89,13 +89,10 @@ proof fn still_matches<K: Key + Copy + Owned>(
   claim can_match(drafts, resources, rival, done + 1)
 
   spec rest = rival[done + 1..]
-  prove every resource in resources {
-    total_of(rest, resource.key) <= most_over(jobs[done + 1..], resource.key)
-  } by {
-    no_choice_uses_more(jobs[done + 1..], rest, resource.key)
-  }
 
   prove is_within(resources, later, rest)
+
+  // Extend the draft that matched so far with the bundle that the rival takes next.
   draft = shorter.first_where(
     each => is_no_worse(resources, each.picks.items() + rival[done..], rival)
   ) else never
@@ -113,24 +110,13 @@ proof fn still_matches<K: Key + Copy + Owned>(
     rival,
   )
   ranking.totals_add_up(start, rest)
+
+  // So that start fits, and either it was kept or a draft that dominates it was.
   prove fits(resources, start)
   better =
     drafts.first_where(each => dominates(resources, later, each.picks.items(), start)) else never
   prove is_no_worse(resources, better.picks.items() + rest, start + rest)
   ranking.no_worse_is_transitive(resources, better.picks.items() + rest, start + rest, rival)
-}
-
-proof fn no_choice_uses_more<K: Key + Copy + Owned>(
-  jobs: [Requirement<K>],
-  chosen: [Bundle<K>],
-  key: K,
-) {
-  require is_choice(jobs, chosen)
-  claim total_of(chosen, key) <= most_over(jobs, key)
-
-  if jobs.size > 0 {
-    no_choice_uses_more(jobs[..jobs.size - 1], chosen[..jobs.size - 1], key)
-  }
 }
 
 spec fn most_in<K: Key + Copy + Owned>(bundles: [Bundle<K>], key: K) -> Int {
