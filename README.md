@@ -1,5 +1,5 @@
 # enough
-A Stet package for requirements that any of several minimum bundles can meet, such as "four small machines, or one large machine and a license". It combines them, works out what's still missing, and finds the largest holdings that would fall short.
+A Stet package for requirements that any of several minimum bundles can meet, such as "four small machines, or one large machine and a license". It combines them, works out what's still missing, finds the largest holdings that would fall short, and plans the cheapest purchase for a list of jobs.
 
 Add it to your project with `stet add PATH_TO_THIS_FOLDER local/enough`.
 
@@ -51,12 +51,79 @@ Amounts run from 0 to the largest Int. `Bundle.of` fails with `AmountError.negat
 
 Printing is for people to read. Keys aren't quoted, and equal values may print in different orders, so compare with `==` and not by text.
 
+## Plans
+`Plan.cheapest(jobs, holdings, offers)` says what to buy, and which bundle each job takes.
+
+```stet
+import local/enough { Bundle, Offer, Plan, Requirement }
+
+type Stock = Bundle<Text>
+type Need = Requirement<Text>
+
+fn main() {
+  render = Need.any_of([Stock.of([("small", 4)]), Stock.of([("large", 1), ("license", 1)])])
+  train = Need.any_of([Stock.of([("small", 5)]), Stock.of([("gpu", 1)])])
+  on_hand = Stock.of([("small", 3), ("disk", 2)])
+  offers: List<Offer<Text>> = [
+    Offer { key: "small", price: 10, limit: 2 },
+    Offer { key: "large", price: 25 },
+    Offer { key: "license", price: 20 },
+    Offer { key: "gpu", price: 70 },
+  ]
+
+  plan = Plan.cheapest([render, train], on_hand, offers) else return Console.print("no plan")
+  Console.print("{plan}")
+  // job 1 takes {large: 1, license: 1}
+  // job 2 takes {small: 5}
+  // buy {large: 1, license: 1, small: 2} for 65
+  // {disk: 2} is left
+}
+```
+
+Each job uses up its own resources, so combine jobs that share with `both` first. An offer's `price` is for one unit, and its `limit`, if it has one, is the most that's for sale. Either may be 0. A key with no offer can't be bought, so with no offers the call just shares out the holdings.
+
+| Field | What it holds |
+|-|-|
+| `plan.bundles` | One of each job's minimum bundles, in the jobs' order |
+| `plan.purchase` | What those bundles together need beyond the holdings |
+| `plan.cost` | The purchase's cost, which is the least that the offers allow |
+| `plan.left` | What's left of the holdings |
+
+A plan buys nothing needless, even at a price of 0. Other ties may go either way, but the same call always gives the same plan. If no purchase within the offers is enough, the result is `none`. The call fails with a `PlanError`:
+
+| Error | When |
+|-|-|
+| `negative_price(key)`, `negative_limit(key)`, `second_offer(key)` | For the first such offer, even if it isn't needed |
+| `cost_too_large` | The least cost is more than the largest Int |
+| `amount_too_large(key)` | The least cost fits, but every cheapest plan would buy more than the largest Int of something |
+
+The jobs' total need may pass the largest Int, and so may the cost of a bundle that isn't taken.
+
 ## Size
 `both` and `then` can list a bundle for every pair, so 12 independent choices between two things make 4,096 bundles. The ceilings can multiply in the same way. There's no limit on that, so bound the requirements that you take from strangers.
 
 Each new bundle or ceiling is compared with those kept so far, so making a list of a thousand takes some 20 ms, and one of ten thousand takes a second or two. A small answer doesn't always mean a quick call:
 - `both` and `then` try every pair, so two lists of a thousand take seconds at least. They also keep a pair's bundle until a smaller one turns up. If the bundles that make the others needless come last, two lists of 200 can take ten seconds, and two of 400 take minutes.
 - `largest_insufficient` may hold more ceilings along the way than it returns. If each bundle has only a few keys, that can't grow exponentially, whatever their order. For bundles with many keys there's no such promise.
+
+`Plan.cheapest` takes the jobs in order, keeps each partial plan that could still turn out best, and compares each new one with those. So it's slow when **the jobs compete for several scarce things**: holdings, or limits on what's for sale, that are enough for many of the jobs but not for all. That can take exponential time and memory, and there's no limit on it. Holdings and limits that the jobs couldn't use up add nothing, and nor do keys that no job uses. Otherwise the time grows with the number of jobs times the number of keys.
+
+These were measured in an optimized build. In the first rows, job i is `{small: 2 + i % 7}` or `{large: 1 + i % 3, license: 1 + i % 2}` or `{gpu: 1 + i % 2, ram: 1 + i % 9}`, at prices of 10, 25, 20, 30 and 3. H is `{small: 20, large: 6, license: 4, gpu: 4, ram: 16}`.
+
+| Jobs | Holdings | For sale | Time |
+|-|-|-|-|
+| 1,000 | Nothing | Any amount | 1 ms |
+| 30, or 1,000 | H | Any amount | 4 ms |
+| 1,000,000 | H | Any amount | 1.2 s |
+| 1,000 | 2, 3 or 4 times H | Any amount | 0.4 s, 7 s or 83 s |
+| 30 | 3 times H | Any amount | 4 s |
+| 30 | H | 20 small, 20 ram and 10 of the others | 0.8 s |
+| 1,000 | Nothing | 500 small, and any amount of the others | 1.2 s |
+| 20, 30 or 40 | 2, 3 or 4 times H | Nothing | 50 ms, 0.8 s or 8 s |
+| 1,000 or 3,000, each with two keys of its own | Nothing | Any amount | 50 ms or 0.5 s |
+| 12, 14 or 16, where job i is `{a: 2^i}` or `{b: 2^i}` | Half the total, of each | Nothing | 8 ms, 0.1 s or 2 s |
+
+If the plan that it finds would buy too much of something, it searches again for one that doesn't, and then at most once more for each such key.
 
 ## What's proved
 - More of something never turns enough into too little.
@@ -68,11 +135,18 @@ Each new bundle or ceiling is compared with those kept so far, so making a list 
 - One ceiling contains another exactly when it allows all the holdings that the other does, and two are equal exactly when they allow the same ones.
 - `Bundle.of`, `plus`, `without` and `union` give exact amounts. The first two fail exactly when an amount is negative or too large, and the error says which of those it was, and for which key.
 - Two bundles are equal exactly when all their amounts are, and one is empty exactly when they're all 0. `amount` and `limit` return what's in the `amounts` and `limits` Maps.
+- A plan gives each job one of its minimum bundles. Its purchase is exactly what those need beyond the holdings, and its cost is that purchase's. For every key, the holdings plus the purchase equal the jobs' bundles plus what's left.
+- A plan buys only what's for sale. No other such plan is cheaper, or buys a strict part of its purchase. The result is `none` only if there's no such plan.
+- A plan's purchase is one of the minimum bundles of `remaining(holdings)` for the jobs combined by `then`, wherever `then` succeeds.
+- `Plan.cheapest` fails exactly when its table of errors says. A refused offer's error has a true reason and the first such offer's key. The key in `amount_too_large` is too large in a cheapest plan that buys nothing needless.
 - No call panics, so a program with `must not panic` can use the package. No call hangs, though that leaves out printing.
 
 **Where the proofs stop.** They're checked for Text keys, and not for all key types at once. They say nothing about how long a call takes, or about running out of memory. No rule is left to a check at run time.
 
 ## What's only tested
-- What's printed, for bundles, requirements, ceilings and errors.
+- What's printed, for bundles, requirements, ceilings, plans and errors.
 - Other key types. Variant keys are compared with two models: one tries all the holdings in a small world, and the other follows chains of operations with amounts up to the largest Int. Int keys are tried on thousands of bundles, and records, tuples, optionals and lists on one small job.
+- Plans with variant keys, against a model that tries every choice of bundles, with amounts and prices up to the largest Int.
+- That the same call gives the same plan, which reason is given for an offer with several faults, and that `amount_too_large` names a key that's too large in every cheapest plan, if there is one.
+- That the 30 jobs with H, and the 1,000 with nothing, each take under a second. The other times were measured by hand.
 - How long `largest_insufficient` takes, on hundreds of bundles of two or three keys in random orders.

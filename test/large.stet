@@ -50,7 +50,7 @@ fn check_plans() {
     job => job.bundles()
         .map(bundle => offers.sum(offer => offer.price * bundle.amount(offer.key)))
         .min()
-      else 0
+      else panic("a job has no bundles")
   )
   check(Plan.cheapest(jobs, Stock.empty(), offers)?.cost == least, "200,000 jobs")
 }
