@@ -202,6 +202,10 @@ fn expect_job_works<K: Key + Copy + Owned>(first: K, second: K, third: K) {
 
   ceilings = need.largest_insufficient()
   expect ceilings.size == 2 and ceilings.count(listed => listed.allows(held)) == 1
+
+  offers = [Offer<K> { key: first, price: 10 }, Offer<K> { key: second, price: 25 }]
+  cheapest = Plan.cheapest([need, need], held, offers) else panic("there's no plan")
+  expect cheapest.purchase == Bundle.of([(first, 1), (second, 1)]) and cheapest.cost == 35
 }
 
 test "records are keys" {
