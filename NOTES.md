@@ -1,7 +1,14 @@
 # Notes
 
 ## Open questions
-None.
+1. **What should renaming do when two keys of a bundle end up with the same name?** The ticket doesn't
+   say. That happens with x to z and y to z, and with x to y where y has no entry. Their amounts are
+   added up, as `Bundle.of` does for a repeated key, so {x: 1, y: 2} with x to y gives {y: 3}. Keeping
+   just one of them would break rule 6. The other choice is to refuse, which would catch a slip in a
+   table, but would stop an inventory from having two names for one thing.
+2. **And if that sum is more than the largest Int?** The call fails with `too_large` and the new name.
+   A requirement fails as `then` does: only if one of the answer's minimum bundles is too large, and
+   even if its others fit.
 
 ## Rules that must always hold
 1. Having more of something never turns enough into too little.
@@ -14,9 +21,9 @@ None.
 5. Holdings fall short exactly when they fit under one of the largest insufficient holdings, and none
    of those could be any larger.
 6. An amount is never negative, and is never silently wrapped, capped or dropped.
-7. An error gives the true reason, and names a key that's at fault. For `then`, that's a key that's
-   too large in one of the answer's minimum bundles. For a plan, it's the key of the first offer
-   that's refused, or one that a cheapest plan would buy too much of.
+7. An error gives the true reason, and names a key that's at fault. For `then` and for a renamed
+   requirement, that's a key that's too large in one of the answer's minimum bundles. For a plan, it's
+   the key of the first offer that's refused, or one that a cheapest plan would buy too much of.
 8. Where each bundle has a few keys and there are few ceilings, they're found quickly, whatever order
    the bundles were stated in.
 9. No call panics, and a program with `must not panic` can make every one of them.
@@ -29,10 +36,15 @@ None.
 13. With valid offers, planning fails only if the least cost is too large, or else if every cheapest
     plan would buy too much of something.
 14. The same call always gives the same plan.
+15. Renaming moves each amount to its key's new name, just once, whatever the order of the table's
+    entries. A renamed requirement lists the minimum ones of its renamed bundles.
+16. Holdings that meet a requirement still meet it once both have been renamed by the same table.
+17. A key that the table doesn't mention, as an old name or a new one, keeps its amount in a renamed
+    bundle. An empty table changes nothing.
 
 ## Other rules
 - If several of its pairs have to be refused, `Bundle.of` reports the first.
-- If several keys are too large, `plus` and `then` may name any one of them.
+- If several keys are too large, `plus`, `then` and `renamed` may name any one of them.
 - If one offer has several faults, a negative price is reported first, then a negative limit, and then
   that it's a second offer. Offers are checked even if there are no jobs, or no plan.
 - If every cheapest plan would buy too much of the same key, the error names such a key. If they have
