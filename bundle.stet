@@ -126,6 +126,14 @@ pub fn Bundle.without(self, other: Bundle<K>) -> Bundle<K> {
   Bundle { amounts }
 }
 
+// Moves each amount to its key's new name. `names` maps old keys to new ones, and a key that it
+// lacks keeps its name. If several keys end up with the same name, their amounts are added up.
+pub fn Bundle.renamed(self, names: Map<K, K>) -> Bundle<K> fails AmountError<K> {
+  var renamed = Bundle<K>.empty()
+  for key, amount in @amounts { renamed.add(names.get(key) else key, amount) }
+  renamed
+}
+
 // Whether a and b together are within c and d together, even if those are too large to store.
 pub fn is_sum_within<K: Key + Copy + Owned>(
   a: Bundle<K>,
