@@ -134,6 +134,24 @@ pub fn Bundle.renamed(self, names: Map<K, K>) -> Bundle<K> fails AmountError<K> 
   renamed
 }
 
+// The amounts that a renamed bundle would have, even if they're too large to store in one.
+pub type Totals<K: Key + Copy + Owned> { amounts: Map<K, i128> }
+
+pub fn renamed_totals<K: Key + Copy + Owned>(bundle: Bundle<K>, names: Map<K, K>) -> Totals<K> {
+  var amounts = Map<K, i128>()
+  for key, amount in bundle.amounts { amounts.get_or_insert(names.get(key) else key, 0) += amount }
+
+  Totals { amounts }
+}
+
+// Whether these totals have at least as much of everything as the others, and more of something.
+pub fn Totals.exceeds(self, other: Totals<K>) -> Bool {
+  other.amounts.all((key, amount) => @amount(key) >= amount)
+    and @amounts.any((key, amount) => amount > other.amount(key))
+}
+
+pub fn Totals.amount(self, key: K) -> i128 { @amounts.get(key) else 0 }
+
 // Whether a and b together are within c and d together, even if those are too large to store.
 pub fn is_sum_within<K: Key + Copy + Owned>(
   a: Bundle<K>,

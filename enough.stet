@@ -4,7 +4,7 @@ pub module
 
 must not panic
 
-import ./bundle { is_sum_less, is_sum_within }
+import ./bundle { is_sum_less, is_sum_within, renamed_totals }
 import ./ceiling { any_allows, any_contains, are_distinct_maximums, highest_below }
 import ./offer
 import ./plan
@@ -215,6 +215,24 @@ pub fn Requirement.remaining(self, holdings: Bundle<K>) -> Requirement<K> {
   }
 
   Requirement.any_of(@minimums.map(bundle => bundle.without(holdings)))
+}
+
+// Renames each bundle, as `Bundle.renamed` does, and keeps the minimum ones. It fails only if one
+// of those would have an amount that's too large for an Int, and it names that amount's new key.
+pub fn Requirement.renamed(self, names: Map<K, K>) -> Requirement<K> fails AmountError<K> {
+  totals = @minimums.map(bundle => renamed_totals(bundle, names))
+  var renamed = Requirement<K>.impossible()
+  for at, bundle in @minimums {
+    moved = bundle.renamed(names) catch error {
+      // A bundle that doesn't fit is no loss if it isn't a minimum.
+      if totals.any(other => totals[at].exceeds(other)) { continue }
+      fail error
+    }
+
+    renamed.accept(moved)
+  }
+
+  renamed
 }
 
 // The largest holdings that still fall short, in no particular order. Each is a ceiling, since it

@@ -206,6 +206,14 @@ fn expect_job_works<K: Key + Copy + Owned>(first: K, second: K, third: K) {
   offers = [Offer<K> { key: first, price: 10 }, Offer<K> { key: second, price: 25 }]
   cheapest = Plan.cheapest([need, need], held, offers) else panic("there's no plan")
   expect cheapest.purchase == Bundle.of([(first, 1), (second, 1)]) and cheapest.cost == 35
+
+  swapped = Map.of_pairs([(first, second), (second, first)])
+  expect held.renamed(swapped) == Bundle.of([(second, 3), (third, 1)])
+  expect need.renamed(swapped)
+    == Requirement.any_of([Bundle.of([(second, 4)]), Bundle.of([(first, 1), (third, 1)])])
+
+  // With optional keys, an entry whose new name is none isn't a missing entry.
+  expect held.renamed(Map.of_pairs([(third, first)])) == Bundle.of([(first, 4)])
 }
 
 test "records are keys" {
