@@ -16,9 +16,12 @@ type Drawn = zero | few(Few) | near_half(Few) | near_most(Few)
 type Amounts = (Drawn, Drawn, Drawn)
 type Stated = List<Amounts> where it.size <= 3
 
+// The new name of each resource, in the order of `Resource.all`, if it has one.
+type Names = (Resource?, Resource?, Resource?)
+
 // An earlier result is counted back from the latest.
 type Operand = stated(Stated) | earlier(Few)
-type Step = either(Operand) | both(Operand) | then(Operand) | remaining(Amounts)
+type Step = either(Operand) | both(Operand) | then(Operand) | remaining(Amounts) | renamed(Names)
 type Steps = List<Step> where it.size <= 6
 
 // An amount of each resource, in the order of `Resource.all`.
@@ -82,6 +85,23 @@ fn with_amount(point: Point, at: Size, amount: i128) -> Point {
   changed
 }
 
+fn entries_of(names: Names) -> List<(Resource, Resource)> {
+  listed: List<Resource?> = [names.0, names.1, names.2]
+  Resource.all.filter_map(key => listed[Int(key)].map(name => (key, name)))
+}
+
+fn renamed_point(point: Point, names: Names) -> Point {
+  var moved: Point = [0; 3]
+  moved[Int(names.0 else :cpu)] += point[0]
+  moved[Int(names.1 else :ram)] += point[1]
+  moved[Int(names.2 else :gpu)] += point[2]
+  moved
+}
+
+fn too_large_in(points: [Point]) -> List<Resource> {
+  Resource.all.filter(key => points.any(point => point[Int(key)] > most))
+}
+
 // Every point whose amounts are each one short of some bundle's, or unlimited. Only these can be
 // the largest that fall short.
 fn corners(minimums: [Point]) -> List<Point> {
@@ -129,7 +149,7 @@ fn after(step: Step, results: [Tracked]) -> Tracked? {
     :then(operand) => {
       other = look_up(operand, results)
       minimums = pairs_of(latest.minimums, other.minimums, (a, b) => a + b)
-      too_large = Resource.all.filter(key => minimums.any(point => point[Int(key)] > most))
+      too_large = too_large_in(minimums)
       if not too_large.is_empty() {
         expect latest.need.then(other.need) fails :too_large(key) and too_large.has(key)
         return none
@@ -141,6 +161,17 @@ fn after(step: Step, results: [Tracked]) -> Tracked? {
       held = point_of(amounts)
       minimums = pairs_of(latest.minimums, [held], (a, b) => max(a - b, 0))
       Tracked { need: latest.need.remaining(bundle_of(held)), minimums }
+    }
+    :renamed(names) => {
+      entries = Map.of_pairs(entries_of(names))
+      minimums = least_of(latest.minimums.map(point => renamed_point(point, names)))
+      too_large = too_large_in(minimums)
+      if not too_large.is_empty() {
+        expect latest.need.renamed(entries) fails :too_large(key) and too_large.has(key)
+        return none
+      }
+
+      Tracked { need: latest.need.renamed(entries), minimums }
     }
   }
 }
@@ -190,6 +221,23 @@ test "a chain of operations agrees with the model" (start: Stated, steps: Steps)
 
 // A long chain often becomes free or impossible early, so this gives `then` more tries.
 test "then agrees with the model" (a: Stated, b: Stated) { run(a, [:then(:stated(b))]) }
+
+test "a renamed requirement agrees with the model" (a: Stated, names: Names) {
+  run(a, [:renamed(names)])
+}
+
+test "a bundle is renamed or refused as the model says" (amounts: Amounts, names: Names) {
+  bundle = bundle_of(point_of(amounts))
+  entries =
+    Map.of_pairs(if each(false, true) { entries_of(names).reversed() } else { entries_of(names) })
+  moved = renamed_point(point_of(amounts), names)
+  too_large = too_large_in([moved])
+  if too_large.is_empty() {
+    expect bundle.renamed(entries) == bundle_of(moved)
+  } else {
+    expect bundle.renamed(entries) fails :too_large(key) and too_large.has(key)
+  }
+}
 
 // At most two pairs are made negative, since the first of them ends the call.
 test "a bundle is made or refused as the model says" (
