@@ -55,6 +55,36 @@ fn check_plans() {
   check(Plan.cheapest(jobs, Stock.empty(), offers)?.cost == least, "200,000 jobs")
 }
 
+fn check_renaming_many_keys() {
+  count = 100_000
+  held = Bundle.of(List.filled_by(count, i => ("old {i}", i + 1)))
+  names = Map.of_pairs(List.filled_by(count, i => ("old {i}", "new {i}")))
+  start = Clock.monotonic()
+  renamed = held.renamed(names)
+  if Clock.monotonic() - start >= 1s { panic("renaming 100,000 keys took a second or more") }
+  check(renamed == Bundle.of(List.filled_by(count, i => ("new {i}", i + 1))), "100,000 new names")
+  check(Requirement.at_least(held).renamed(names) == Requirement.at_least(renamed), "a wide job")
+
+  // One long table serves for many small jobs, so its unused entries mustn't cost anything.
+  jobs = List.filled_by(count, i => Requirement.at_least(Bundle.of([("old {i}", 1)])))
+  jobs_start = Clock.monotonic()
+  check(jobs.all(job => job.renamed(names).is_met_by(renamed)), "100,000 renamed jobs")
+  if Clock.monotonic() - jobs_start >= 1s { panic("renaming 100,000 jobs took a second or more") }
+}
+
+fn check_renaming_many_bundles() {
+  many = splits(3000)
+  merged = Map.of_pairs([(0, 1)])
+  check(many.renamed(Map.of_pairs([(0, 1), (1, 0)])) == many, "swapping two keys")
+  check(many.renamed(merged) == Need.at_least(Stock.of([(1, 3000)])), "merging two keys")
+
+  // Every bundle but the last comes out too large, and contains that one.
+  most = Int.max_value()
+  huge = Need.any_of(List.filled_by(3000, i => Stock.of([(0, most - i), (1, most - 3000 + i)])))
+  last = Need.at_least(Stock.of([(1, most)]))
+  check(huge.either(last).renamed(merged) == last, "3,000 bundles that are too large")
+}
+
 fn main() {
   many = splits(3000)
   check(many.bundles().size == 3001, "any_of")
@@ -78,4 +108,6 @@ fn main() {
   check(need.then(need).remaining(wide) == need, "100,000 keys")
 
   check_plans()
+  check_renaming_many_keys() catch e { panic("{e}") }
+  check_renaming_many_bundles()
 }
