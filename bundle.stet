@@ -129,23 +129,49 @@ pub fn Bundle.without(self, other: Bundle<K>) -> Bundle<K> {
 // Moves each amount to its key's new name. `names` maps old keys to new ones, and a key that it
 // lacks keeps its name. If several keys end up with the same name, their amounts are added up.
 pub fn Bundle.renamed(self, names: Map<K, K>) -> Bundle<K> fails AmountError<K> {
+  claim fails == any key: K { @renamed_amount(names, key) > Int.max_value() }
+  claim never fails :negative(_)
+  claim if fails :too_large(key) { @renamed_amount(names, key) > Int.max_value() }
+  claim if succeeds {
+    every key: K { result.amount(key) == @renamed_amount(names, key) }
+  }
+
   var renamed = Bundle<K>.empty()
-  for key, amount in @amounts { renamed.add(names.get(key) else key, amount) }
+  for at, entry in @amounts.entry_list() {
+    invariant every key: K {
+      renamed.amount(key) == moved_to(key, @amounts.entry_list()[..at], names)
+    }
+
+    renamed.add(names.get(entry.key) else entry.key, entry.value)
+  }
+
   renamed
 }
 
 // The amounts that a renamed bundle would have, even if they're too large to store in one.
 pub type Totals<K: Key + Copy + Owned> { amounts: Map<K, i128> }
+  claim every _, amount in @amounts { amount >= 0 }
 
 pub fn renamed_totals<K: Key + Copy + Owned>(bundle: Bundle<K>, names: Map<K, K>) -> Totals<K> {
+  claim every key: K { result.amount(key) == bundle.renamed_amount(names, key) }
+
   var amounts = Map<K, i128>()
-  for key, amount in bundle.amounts { amounts.get_or_insert(names.get(key) else key, 0) += amount }
+  for at, entry in bundle.amounts.entry_list() {
+    // No Map has enough entries for this to pass the largest i128.
+    invariant every _, total in amounts { 0 <= total <= at * Int.max_value() }
+
+    amounts.get_or_insert(names.get(entry.key) else entry.key, 0) += entry.value
+  }
 
   Totals { amounts }
 }
 
 // Whether these totals have at least as much of everything as the others, and more of something.
 pub fn Totals.exceeds(self, other: Totals<K>) -> Bool {
+  claim result
+    == (every key: K { @amount(key) >= other.amount(key) }
+      and any key: K { @amount(key) > other.amount(key) })
+
   other.amounts.all((key, amount) => @amount(key) >= amount)
     and @amounts.any((key, amount) => amount > other.amount(key))
 }
@@ -220,6 +246,42 @@ fn Bundle.add(edit self, key: K, amount: Amount) fails AmountError<K> {
 // Whether this bundle has room for two others side by side. The sums here are exact.
 pub spec fn Bundle.contains_sum(self, first: Bundle<K>, second: Bundle<K>) -> Bool {
   every key: K { @amount(key) >= first.amount(key) + second.amount(key) }
+}
+
+// The exact sum of the amounts whose keys come to have this name.
+pub spec fn Bundle.renamed_amount(self, names: Map<K, K>, name: K) -> Int {
+  moved_to(name, @amounts.entry_list(), names)
+}
+
+// Whether this bundle, as it is, contains what the other comes out as.
+pub spec fn Bundle.contains_renamed(self, other: Bundle<K>, names: Map<K, K>) -> Bool {
+  every key: K { @amount(key) >= other.renamed_amount(names, key) }
+}
+
+// Whether this bundle comes out with all that the other does, and more of something.
+pub spec fn Bundle.exceeds_renamed(self, other: Bundle<K>, names: Map<K, K>) -> Bool {
+  has_all = every key: K {
+    @renamed_amount(names, key) >= other.renamed_amount(names, key)
+  }
+
+  has_all and any key: K {
+    @renamed_amount(names, key) > other.renamed_amount(names, key)
+  }
+}
+
+// How much these entries of a bundle bring to a name.
+pub spec fn moved_to<K: Key + Copy + Owned>(
+  name: K,
+  entries: [MapEntry<K, Amount>],
+  names: Map<K, K>,
+) -> Int {
+  claim result >= 0
+
+  entries.sum(entry => if new_name(names, entry.key) == name { entry.value } else { 0 })
+}
+
+pub spec fn new_name<K: Key + Copy + Owned>(names: Map<K, K>, key: K) -> K {
+  if names.has(key) { names[key] } else { key }
 }
 
 pub spec fn total_of<K: Key + Copy + Owned>(bundles: [Bundle<K>], key: K) -> Int {

@@ -220,9 +220,39 @@ pub fn Requirement.remaining(self, holdings: Bundle<K>) -> Requirement<K> {
 // Renames each bundle, as `Bundle.renamed` does, and keeps the minimum ones. It fails only if one
 // of those would have an amount that's too large for an Int, and it names that amount's new key.
 pub fn Requirement.renamed(self, names: Map<K, K>) -> Requirement<K> fails AmountError<K> {
+  claim if succeeds {
+    every holdings: Bundle<K> {
+      result.is_met_by(holdings)
+        == any bundle in @bundles() { holdings.contains_renamed(bundle, names) }
+    }
+  }
+
+  claim fails == any bundle in @bundles() {
+    @is_minimum_renamed(bundle, names)
+      and any key: K { bundle.renamed_amount(names, key) > Int.max_value() }
+  }
+
+  claim never fails :negative(_)
+  claim if fails :too_large(key) {
+    any bundle in @bundles() {
+      @is_minimum_renamed(bundle, names) and bundle.renamed_amount(names, key) > Int.max_value()
+    }
+  }
+
   totals = @minimums.map(bundle => renamed_totals(bundle, names))
   var renamed = Requirement<K>.impossible()
   for at, bundle in @minimums {
+    invariant every holdings: Bundle<K> {
+      renamed.is_met_by(holdings)
+        == any done in @minimums[..at] { holdings.contains_renamed(done, names) }
+    }
+
+    invariant every done in @minimums[..at] {
+      if @is_minimum_renamed(done, names) {
+        every key: K { done.renamed_amount(names, key) <= Int.max_value() }
+      }
+    }
+
     moved = bundle.renamed(names) catch error {
       // A bundle that doesn't fit is no loss if it isn't a minimum.
       if totals.any(other => totals[at].exceeds(other)) { continue }
@@ -375,4 +405,9 @@ pub spec fn Requirement.overflows_at(
       any key: K { holdings.amount(key) > mine.amount(key) + theirs.amount(key) }
     }
   }
+}
+
+// Whether no bundle of this requirement comes out as less than this one when both are renamed.
+pub spec fn Requirement.is_minimum_renamed(self, bundle: Bundle<K>, names: Map<K, K>) -> Bool {
+  every other in @bundles() { not bundle.exceeds_renamed(other, names) }
 }

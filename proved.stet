@@ -146,6 +146,7 @@ pub fn use_text_keys(
   key: Text,
   jobs: [Requirement<Text>],
   offers: [Offer<Text>],
+  names: Map<Text, Text>,
 ) {
   claim terminates
   claim never panics
@@ -162,5 +163,7 @@ pub fn use_text_keys(
   _ = Bundle.of(pairs) catch _ {}
   _ = held.plus(other) catch _ {}
   _ = a.then(b) catch _ {}
+  _ = held.renamed(names) catch _ {}
+  _ = a.renamed(names) catch _ {}
   _ = Plan.cheapest(jobs, held, offers) catch _ {}
 }

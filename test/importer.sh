@@ -30,6 +30,9 @@ fn print_everything<K: Key + Copy + Owned + Shown>(key: K, pairs: [(K, Int)]) {
   Console.print("{a.is_met_by(held)} {a.is_free()} {a.is_impossible()} {a.implies(b)} {a == b}")
   Console.print("{a.either(b)} {a.both(b)} {a.then(b)} {a.remaining(held)}")
 
+  names = Map.of(pairs, pair => (pair.0, key))
+  Console.print("{held.renamed(names)} {a.renamed(names)}")
+
   for high in a.largest_insufficient() {
     Console.print("{high} {high.limit(key) is none} {high.limits.size} {high.allows(held)}")
     for low in b.largest_insufficient() { Console.print("{high.contains(low)} {high == low}") }
