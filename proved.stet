@@ -1,8 +1,8 @@
 // Laws that compare several calls. This file is only here for its proofs, and can't be imported.
 
-part proofs/missing
+part proofs/missing, proofs/renaming
 
-import ./bundle { holding_only, to_buy, total_of }
+import ./bundle { Amount, holding_only, moved_to, new_name, to_buy, total_of }
 import ./choice { can_buy, is_best, is_choice }
 import ./enough { Bundle, Ceiling, Offer, Plan, Requirement }
 
