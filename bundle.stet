@@ -159,6 +159,9 @@ pub fn renamed_totals<K: Key + Copy + Owned>(bundle: Bundle<K>, names: Map<K, K>
   for at, entry in bundle.amounts.entry_list() {
     // No Map has enough entries for this to pass the largest i128.
     invariant every _, total in amounts { 0 <= total <= at * Int.max_value() }
+    invariant every key: K {
+      (amounts.get(key) else 0) == moved_to(key, bundle.amounts.entry_list()[..at], names)
+    }
 
     amounts.get_or_insert(names.get(entry.key) else entry.key, 0) += entry.value
   }
