@@ -25,8 +25,6 @@ pub proof fn an_unmentioned_key_keeps_its_amount(
   require every from, to in names { from != key and to != key }
 
   claim if held.renamed(names) returns renamed { renamed.amount(key) == held.amount(key) }
-
-  a_lone_key_moves_whole(held, names, key)
 }
 
 pub proof fn an_empty_table_changes_nothing(
