@@ -35,6 +35,7 @@ Keys can be of any type that a Map can own as a key: text, integers, tuples, or 
 | `a.both(b)` | Both at once, **sharing** resources: 4 machines and 3 machines need 4 |
 | `a.then(b)` | One after the other, each **using up** its own resources: 4 machines and then 3 need 7 |
 | `a.remaining(holdings)` | What's still missing, as a requirement |
+| `a.renamed(names)` | The same requirement under [other names for its keys](#renaming-keys) |
 | `a.largest_insufficient()` | The largest holdings that fall short, as a list of ceilings |
 | `a.is_met_by(holdings)` | Whether the holdings are enough |
 | `a.bundles()` | The minimum bundles, in no particular order |
@@ -47,9 +48,33 @@ A `Bundle` is what's needed or what's on hand. `Bundle.of` takes keys and amount
 
 A `Ceiling` has upper limits, and a key that's left out is **unlimited**. So `at most {small: 3, license: 0}` says that with three small machines and no license, no amount of anything else helps. Read one with `limit(key)` or its `limits` Map, and test it with `allows(holdings)` or `contains(other)`.
 
-Amounts run from 0 to the largest Int. `Bundle.of` fails with `AmountError.negative(key)` for one below 0. `Bundle.of`, `plus` and `then` fail with `AmountError.too_large(key)` if their answer needs a larger one.
+Amounts run from 0 to the largest Int. `Bundle.of` fails with `AmountError.negative(key)` for one below 0. `Bundle.of`, `plus`, `then` and `renamed` fail with `AmountError.too_large(key)` if their answer needs a larger one.
 
 Printing is for people to read. Keys aren't quoted, and equal values may print in different orders, so compare with `==` and not by text.
+
+## Renaming keys
+`renamed(names)` gives a new bundle or requirement, with each amount moved to its key's new name. `names` is a Map from old keys to new ones.
+
+```stet
+import local/enough { Bundle, Requirement }
+
+type Stock = Bundle<Text>
+type Need = Requirement<Text>
+
+fn main() {
+  names: Map<Text, Text> = Map.of_pairs([("sm", "small"), ("lic", "license")])
+  inventory = Stock.of([("sm", 3), ("disk", 2)])
+  job = Need.any_of([Stock.of([("sm", 4)]), Stock.of([("large", 1), ("lic", 1)])])
+
+  Console.print("{inventory.renamed(names)}")  // {small: 3, disk: 2}
+  Console.print("{job.renamed(names)}")  // {small: 4} or {large: 1, license: 1}
+  Console.print("{Stock.of([("sm", 3), ("small", 1)]).renamed(names)}")  // {small: 4}
+}
+```
+
+A key with no entry keeps its name, and an entry for a key that isn't used does nothing. Each key is renamed just once, so two can swap names.
+
+**Keys that end up with the same name are added up.** So holdings that fell short may be enough afterward, and a requirement may list fewer bundles, since it keeps only the minimum ones. If a sum is more than the largest Int, the call fails with `AmountError.too_large` and the new name. A requirement fails only if that happens in one of the answer's minimum bundles.
 
 ## Plans
 `Plan.cheapest(jobs, holdings, offers)` says what to buy, and which bundle each job takes.
@@ -106,6 +131,8 @@ Each new bundle or ceiling is compared with those kept so far, so making a list 
 - `both` and `then` try every pair, so two lists of a thousand take seconds at least. They also keep a pair's bundle until a smaller one turns up. If the bundles that make the others needless come last, two lists of 200 can take ten seconds, and two of 400 take minutes.
 - `largest_insufficient` may hold more ceilings along the way than it returns. If each bundle has only a few keys, that can't grow exponentially, whatever their order. For bundles with many keys there's no such promise.
 
+Renaming a bundle takes time for each of its keys, however long the table is: some 20 ms for 100,000 Text keys. Renaming a requirement also makes a new list, as above.
+
 `Plan.cheapest` takes the jobs in order, keeps each partial plan that could still turn out best, and compares each new one with those. So it's slow when **the jobs compete for several scarce things**: holdings, or limits on what's for sale, that are enough for many of the jobs but not for all. That can take exponential time and memory, and there's no limit on it. Holdings and limits that the jobs couldn't use up add nothing, and nor do keys that no job uses. Otherwise the time grows with the number of jobs times the number of keys.
 
 These were measured in an optimized build. In the first rows, job i is `{small: 2 + i % 7}` or `{large: 1 + i % 3, license: 1 + i % 2}` or `{gpu: 1 + i % 2, ram: 1 + i % 9}`, at prices of 10, 25, 20, 30 and 3. H is `{small: 20, large: 6, license: 4, gpu: 4, ram: 16}`.
@@ -135,6 +162,9 @@ If the plan that it finds would buy too much of something, it searches again for
 - One ceiling contains another exactly when it allows all the holdings that the other does, and two are equal exactly when they allow the same ones.
 - `Bundle.of`, `plus`, `without` and `union` give exact amounts. The first two fail exactly when an amount is negative or too large, and the error says which of those it was, and for which key.
 - Two bundles are equal exactly when all their amounts are, and one is empty exactly when they're all 0. `amount` and `limit` return what's in the `amounts` and `limits` Maps.
+- Each key of a renamed bundle has exactly the sum of the amounts whose keys come to have that name, whatever the order of the table's entries. A renamed requirement is met by exactly the holdings that contain one of its renamed bundles.
+- `renamed` fails exactly when the bundle, or one of the requirement's minimum bundles after renaming, would have an amount that's too large, and then with `too_large` and that amount's key.
+- Holdings that meet a requirement still meet it once both have been renamed by the same table. A key that the table doesn't mention keeps its amount in a renamed bundle. With an empty table, the call succeeds and its result is equal to the original.
 - A plan gives each job one of its minimum bundles. Its purchase is exactly what those need beyond the holdings, and its cost is that purchase's. For every key, the holdings plus the purchase equal the jobs' bundles plus what's left.
 - A plan buys only what's for sale. No other such plan is cheaper, or buys a strict part of its purchase. The result is `none` only if there's no such plan.
 - A plan's purchase is one of the minimum bundles of `remaining(holdings)` for the jobs combined by `then`, wherever `then` succeeds.
@@ -148,5 +178,5 @@ If the plan that it finds would buy too much of something, it searches again for
 - Other key types. Variant keys are compared with two models: one tries all the holdings in a small world, and the other follows chains of operations with amounts up to the largest Int. Int keys are tried on thousands of bundles, and records, tuples, optionals and lists on one small job.
 - Plans with variant keys, against a model that tries every choice of bundles, with amounts and prices up to the largest Int.
 - That the same call gives the same plan, which reason is given for an offer with several faults, and that `amount_too_large` names a key that's too large in every cheapest plan, if there is one.
-- That the 30 jobs with H, and the 1,000 with nothing, each take under a second. The other times were measured by hand.
+- That the 30 jobs with H, and the 1,000 with nothing, each take under a second, and so does renaming 100,000 keys. The other times were measured by hand.
 - How long `largest_insufficient` takes, on hundreds of bundles of two or three keys in random orders.
