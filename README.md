@@ -153,28 +153,44 @@ These were measured in an optimized build. In the first rows, job i is `{small: 
 If the plan that it finds would buy too much of something, it searches again for one that doesn't, and then at most once more for each such key.
 
 ## What's proved
+**Requirements**
 - More of something never turns enough into too little.
 - No listed bundle contains another. Two requirements are equal exactly when the same holdings meet them, and then they list the same bundles.
-- `any_of`, `either`, `both` and `then` are met by exactly the holdings that the table says, and `is_free`, `is_impossible` and `implies` answer as it says.
-- `then` never drops a bundle for being too large. It fails only if a minimum bundle is, and then with `too_large` and a key that's too large in such a bundle.
+- `any_of`, `either`, `both` and `then` are met by exactly the holdings described under [Requirements](#requirements). `is_free`, `is_impossible` and `implies` answer as described there.
+- `then` never drops a minimum bundle for being too large. It fails instead, with `too_large` and a key that's too large in such a bundle. It fails in no other case.
 - An addition meets `remaining(holdings)` exactly when it and the holdings together meet the original.
-- Holdings fall short exactly when a listed ceiling allows them. No listed ceiling contains another, and any higher one allows holdings that are enough.
-- One ceiling contains another exactly when it allows all the holdings that the other does, and two are equal exactly when they allow the same ones.
-- `Bundle.of`, `plus`, `without` and `union` give exact amounts. The first two fail exactly when an amount is negative or too large, and the error says which of those it was, and for which key.
-- Two bundles are equal exactly when all their amounts are, and one is empty exactly when they're all 0. `amount` and `limit` return what's in the `amounts` and `limits` Maps.
-- Each key of a renamed bundle has exactly the sum of the amounts whose keys come to have that name, whatever the order of the table's entries. A renamed requirement is met by exactly the holdings that contain one of its renamed bundles.
-- `renamed` fails exactly when the bundle, or one of the requirement's minimum bundles after renaming, would have an amount that's too large, and then with `too_large` and that amount's key.
-- Holdings that meet a requirement still meet it once both have been renamed by the same table. A key that the table doesn't mention keeps its amount in a renamed bundle. With an empty table, the call succeeds and its result is equal to the original.
-- A plan gives each job one of its minimum bundles. Its purchase is exactly what those need beyond the holdings, and its cost is that purchase's. For every key, the holdings plus the purchase equal the jobs' bundles plus what's left.
-- A plan buys only what's for sale. No other such plan is cheaper, or buys a strict part of its purchase. The result is `none` only if there's no such plan.
-- A plan's purchase is one of the minimum bundles of `remaining(holdings)` for the jobs combined by `then`, wherever `then` succeeds.
-- `Plan.cheapest` fails exactly when its table of errors says. A refused offer's error has a true reason and the first such offer's key. The key in `amount_too_large` is too large in a cheapest plan that buys nothing needless.
-- No call panics, so a program with `must not panic` can use the package. No call hangs, though that leaves out printing.
 
-**Where the proofs stop.** They're checked for Text keys, and not for all key types at once. They say nothing about how long a call takes, or about running out of memory. No rule is left to a check at run time.
+**Bundles and ceilings**
+- `Bundle.of`, `plus`, `without` and `union` give exact amounts. The first two fail exactly when an amount is negative or too large, and the error gives the right reason and key.
+- Two bundles are equal exactly when all their amounts are, and one is empty exactly when they're all 0.
+- Holdings fall short exactly when one of the ceilings from `largest_insufficient` allows them. None of those contains another, and raising any of them would allow holdings that are enough.
+- One ceiling contains another exactly when it allows all the holdings that the other does. Two are equal exactly when they allow the same holdings.
+- `amount` and `limit` agree with the `amounts` and `limits` Maps.
+
+**Renaming**
+- Each amount moves to its key's new name, and amounts that get the same name are added up exactly. The order of the table's entries doesn't change them.
+- A renamed requirement is met by exactly the holdings that contain one of its renamed bundles.
+- `renamed` fails exactly when its answer would need an amount that's too large, and then with `too_large` and that amount's new key. For a requirement, only the answer's minimum bundles count.
+- Holdings that meet a requirement still meet it once both have been renamed by the same table.
+- A key that the table doesn't mention, as an old name or a new one, keeps its amount in a renamed bundle.
+- With an empty table, the call succeeds and changes nothing.
+
+**Plans**
+- A plan gives each job one of its minimum bundles. It buys exactly what those need beyond the holdings, and its cost is exact.
+- For every key, the holdings plus the purchase equal the jobs' bundles plus what's left.
+- A plan buys only what's for sale. No other plan within the offers is cheaper, or gets by on just a part of its purchase. The result is `none` only if there's no plan within the offers.
+- If you can combine the jobs with `then`, a plan's purchase is one of the minimum bundles of their `remaining(holdings)`.
+- `Plan.cheapest` fails in exactly the cases listed under [Plans](#plans). For bad offers, it names the first one, and a fault that it really has. For `amount_too_large`, it names a key that some cheapest plan, with nothing needless in it, would buy too much of.
+
+**Every call**
+- No call panics.
+- Every call ends, given enough time and memory. That isn't proved for printing.
+
+**Where the proofs stop.** They're checked for Text keys, and other key types are only tested. They say nothing about time or memory, so nothing under [Size](#size) is proved, and even a small input can take minutes. No rule is left to a check at run time.
 
 ## What's only tested
 - What's printed, for bundles, requirements, ceilings, plans and errors.
+- That a program with `must not panic` can use the package. Such a program has to prove that for itself, and it's tried with every call, for Text and record keys.
 - Other key types. Variant keys are compared with two models: one tries all the holdings in a small world, and the other follows chains of operations with amounts up to the largest Int. Int keys are tried on thousands of bundles, and records, tuples, optionals and lists on one small job.
 - Plans with variant keys, against a model that tries every choice of bundles, with amounts and prices up to the largest Int.
 - That the same call gives the same plan, which reason is given for an offer with several faults, and that `amount_too_large` names a key that's too large in every cheapest plan, if there is one.
