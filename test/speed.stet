@@ -1,0 +1,5 @@
+// Times the calls that README.md says are quick, on set cases and on drawn ones of the same kinds.
+
+import ./speed/nothing_scarce
+
+fn main() { nothing_scarce.check_a_catalog() }
