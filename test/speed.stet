@@ -2,4 +2,7 @@
 
 import ./speed/nothing_scarce
 
-fn main() { nothing_scarce.check_a_catalog() }
+fn main() {
+  nothing_scarce.check_a_catalog()
+  for seed in 0..2 { nothing_scarce.check_drawn(seed) }
+}
