@@ -1,0 +1,92 @@
+// How the search ranks purchases: by their cost, and then by how many units they have. A part of a
+// purchase has fewer units, so the best one has nothing needless in it, even at a price of 0.
+
+import ./bundle { Amount }
+
+// The two are kept as one number, cost × 2^180 + units, since no purchase has 2^180 units. It stops
+// at `most_points`, where the cost is too large for an Int. All such costs are equally bad.
+pub type Score { high: i128, low: i128 } where 0 <= high <= highest and 0 <= low < base
+  claim @high < highest or @low == 0
+
+const base: i128 = 1 << 120
+const highest: i128 = 1 << 123
+
+pub fn Score.zero() -> Score {
+  claim result.value() == 0
+
+  Score { high: 0, low: 0 }
+}
+
+// The score for buying some units at a price.
+pub fn Score.of(price: Amount, units: Amount) -> Score {
+  claim result.value() == min(points(price, units), most_points())
+
+  cost = i128(price) * units
+  if cost > Int.max_value() { return Score { high: highest, low: 0 } }
+  Score { high: cost * (1 << 60), low: units }
+}
+
+pub fn Score.plus(self, other: Score) -> Score {
+  claim result.value() == min(@value() + other.value(), most_points())
+
+  var high = @high + other.high, low = @low + other.low
+  if low >= base {
+    high += 1
+    low -= base
+  }
+
+  if high >= highest { Score { high: highest, low: 0 } } else { Score { high, low } }
+}
+
+pub fn Score.exceeds(self, other: Score) -> Bool {
+  claim result == (@value() > other.value())
+
+  @high > other.high or (@high == other.high and @low > other.low)
+}
+
+// Returns none if the cost is too large.
+pub fn Score.cost(self) -> Amount? {
+  claim if result is some(cost) { has_cost(self, cost) } else { @value() == most_points() }
+
+  Amount.of(@high / (1 << 60))
+}
+
+pub spec fn Score.value(self) -> Int {
+  claim 0 <= result <= most_points()
+
+  @high * base + @low
+}
+
+// What a score would be if it had no limit.
+pub spec fn points(price: Int, units: Int) -> Int { price * units * per_cost() + units }
+
+pub spec fn per_cost() -> Int { 1 << 180 }
+pub spec fn most_points() -> Int { 1 << 243 }
+
+pub proof fn points_add_up(price: Int, a: Int, b: Int) {
+  claim points(price, a + b) == points(price, a) + points(price, b)
+}
+
+pub proof fn more_units_score_more(price: Int, fewer: Int, more: Int) {
+  require price >= 0, fewer <= more
+  claim points(price, fewer) <= points(price, more)
+}
+
+pub spec fn has_cost(score: Score, cost: Int) -> Bool {
+  0 <= cost <= Int.max_value() and cost * per_cost() <= score.value() < (cost + 1) * per_cost()
+}
+
+// No number of units makes up for a difference in cost.
+pub proof fn cost_comes_first(cost: Int, units: Int, other_cost: Int, other_units: Int) {
+  require 0 <= units < per_cost(), 0 <= other_units < per_cost()
+  claim (cost * per_cost() + units <= other_cost * per_cost() + other_units)
+    == (cost < other_cost or (cost == other_cost and units <= other_units))
+}
+
+pub proof fn a_score_has_its_cost(score: Score, cost: Int, units: Int, read_cost: Int) {
+  require 0 <= cost,
+    0 <= units < per_cost(),
+    score.value() == min(cost * per_cost() + units, most_points())
+  claim (score.value() == most_points()) == (cost > Int.max_value())
+  claim if has_cost(score, read_cost) { read_cost == cost and cost <= Int.max_value() }
+}
