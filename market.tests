@@ -1,0 +1,39 @@
+type Stock = Bundle<Text>
+type Need = Requirement<Text>
+
+fn one(key: Text, amount: Int) -> Stock { Stock.of([(key, amount)]) }
+fn offer(key: Text, price: Int, limit: Int? = none) -> Offer<Text> { Offer { key, price, limit } }
+
+// Two jobs that could use 7 of x between them.
+fn two_jobs() -> List<Need> {
+  [Need.any_of([one("x", 3), one("y", 1)]), Need.at_least(one("x", 4))]
+}
+
+fn scarce_keys(jobs: [Need], holdings: Stock, offers: [Offer<Text>]) -> List<Text> {
+  Market.of(jobs, holdings, offers).scarce_for(jobs).0.map(resource => resource.key)
+}
+
+test "a bundle is scored for what it needs beyond the holdings" {
+  bundle = Stock.of([("x", 5), ("y", 2), ("z", 1)])
+  market = Market.of([Need.at_least(bundle)], Stock.of([("x", 3), ("y", 9)]), [
+    offer("x", 10),
+    offer("z", 7),
+  ])
+  expect market.score_alone(bundle) == Score.of(10, 2).plus(Score.of(7, 1))
+}
+
+test "a key is scarce if the jobs could need more than is held, or held and for sale" {
+  expect scarce_keys(two_jobs(), one("x", 6), [offer("x", 1), offer("y", 1)]) == ["x"]
+  expect scarce_keys(two_jobs(), Stock.empty(), [offer("x", 1, 6), offer("y", 1)]) == ["x"]
+  expect Market.of(two_jobs(), one("x", 6), [offer("y", 1)]).scarce_for(two_jobs()).1 == [7]
+}
+
+test "a key isn't scarce if there's enough for all, or if all of it is bought" {
+  expect scarce_keys(two_jobs(), one("x", 7), [offer("y", 1)]).is_empty()
+  expect scarce_keys(two_jobs(), Stock.empty(), [offer("x", 1, each(7, none)), offer("y", 1)])
+    .is_empty()
+}
+
+test "a key isn't scarce if only one job uses it" {
+  expect scarce_keys(two_jobs()[..1], one("x", 2), [offer("x", 1), offer("y", 1)]).is_empty()
+}
