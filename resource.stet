@@ -1,7 +1,7 @@
 // What a search has to know about each key that the jobs use.
 
 import ./bundle { Amount, Bundle, to_buy, total_of }
-import ./choice { can_buy, cost_of, is_choice, is_exactly }
+import ./choice { can_buy, cost_of, is_choice }
 import ./enough { Requirement }
 import ./offer { Offer, are_valid, is_in_range }
 
@@ -112,44 +112,14 @@ fn keys_of<K: Key + Copy + Owned>(jobs: [Requirement<K>]) -> Set<K> {
   keys
 }
 
-pub fn Resource.bought(self, used: i128) -> i128 {
-  if used > @held { used - @held } else { 0 }
+// How much of the holdings two sets of jobs would both count on, and so have to buy if they met.
+pub fn Resource.overlap(self, first: Total, second: Total) -> Amount {
+  Int(max(min(first, @held) + min(second, @held) - @held, 0))
 }
 
 // What's left of the holdings, not counting any that the later jobs couldn't use.
 pub fn Resource.useful(self, used: Total, later: Total) -> Amount {
   if used < @held { Int(min(@held - used, later)) } else { 0 }
-}
-
-// What it costs to use this much of each resource, or none if that's too large.
-pub fn cost_of_using<K: Key + Copy + Owned>(resources: [Resource<K>], used: [Total]) -> Amount? {
-  require used.size == resources.size
-  claim every choice: Unbounded<K> {
-    if is_usage(resources, used, choice.bundles) {
-      is_exactly(result, charge(resources, choice.bundles))
-    }
-  }
-
-  var cost: Amount = 0
-  for at, resource in resources {
-    invariant every choice: Unbounded<K> {
-      if is_usage(resources, used, choice.bundles) {
-        cost == charge(resources[..at], choice.bundles)
-      }
-    }
-
-    prove every choice: Unbounded<K> {
-      if is_usage(resources, used, choice.bundles) {
-        charge(resources, choice.bundles)
-          >= cost + resource.price * resource.bought_for(choice.bundles)
-      }
-    }
-
-    charge = try resource.bought(used[at]).checked_mul(resource.price)
-    cost = try Amount.of(try charge.checked_add(cost))
-  }
-
-  cost
 }
 
 // A list of any size, for claims about lists that only a proof builds.

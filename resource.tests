@@ -14,17 +14,3 @@ test "the keys that the jobs use are listed, and no others" {
     Resource { key: "license", held: 1, price: 0, capacity: 1 },
   ]
 }
-
-test "only what's used beyond the holdings costs anything, and a cost that's too large is none" {
-  most = Int.max_value()
-  resources: List<Resource<Text>> = [
-    Resource { key: "cheap", held: 3, price: 1, capacity: unlimited },
-    Resource { key: "dear", held: 0, price: most, capacity: unlimited },
-    Resource { key: "free", held: 0, price: 0, capacity: unlimited },
-  ]
-
-  expect cost_of_using(resources, [5, 0, unlimited]) == 2
-  expect cost_of_using(resources, [2, 1, 0]) == most
-  expect cost_of_using(resources, [4, 1, 0]) is none
-  expect cost_of_using(resources, [0, unlimited, 0]) is none
-}

@@ -1,0 +1,28 @@
+import ./bundle { Amount }
+import ./resource { unlimited }
+
+fn draft(name: Text, used: Total, cost: Amount) -> Draft<Text> {
+  Draft { picks: name, used: [used], score: Score.of(1, cost) }
+}
+
+fn names_kept(drafts: List<Draft<Text>>, resource: Resource<Text>, later: Total) -> List<Text> {
+  worth_keeping(drafts, [resource], [later]).map(kept => kept.picks).sorted()
+}
+
+test "a dearer draft is kept only while the holdings that it saves could make up for that" {
+  disk: Resource<Text> = Resource { key: "disk", held: 10, price: 3, capacity: unlimited }
+  drafts: List<Draft<Text>> = [
+    draft("thrifty", 6, 5),
+    draft("greedy", 10, 0),
+    draft("worse", 10, 1),
+  ]
+  expect names_kept(drafts, disk, 2) == ["greedy", "thrifty"]
+  expect names_kept(drafts, disk, 1) == ["greedy"]
+}
+
+test "a dearer draft is kept only while the later jobs could need the room that it leaves" {
+  disk: Resource<Text> = Resource { key: "disk", held: 0, price: 0, capacity: 12 }
+  drafts: List<Draft<Text>> = [draft("greedy", 10, 0), draft("thrifty", 6, 500)]
+  expect names_kept(drafts, disk, 3) == ["greedy", "thrifty"]
+  expect names_kept(drafts, disk, 2) == ["greedy"]
+}
