@@ -1,8 +1,12 @@
 // Times the calls that README.md says are quick, on set cases and on drawn ones of the same kinds.
 
 import ./speed/nothing_scarce
+import ./speed/one_scarce
 
 fn main() {
   nothing_scarce.check_a_catalog()
   for seed in 0..2 { nothing_scarce.check_drawn(seed) }
+
+  one_scarce.check_files()
+  one_scarce.check_small_machines()
 }

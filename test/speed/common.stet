@@ -45,3 +45,23 @@ pub fn one(key: Text, amount: Int) -> Stock { stock([(key, amount)]) }
 pub fn offer(key: Text, price: Int, limit: Int? = none) -> Offer<Text> {
   Offer { key, price, limit }
 }
+
+// The jobs and prices under Size in README.md.
+pub fn numbered_jobs(count: Size) -> List<Need> {
+  List.filled_by(count, i => Need.any_of([
+    one("small", 2 + i % 7),
+    stock([("large", 1 + i % 3), ("license", 1 + i % 2)]),
+    stock([("gpu", 1 + i % 2), ("ram", 1 + i % 9)]),
+  ]))
+}
+
+pub fn usual_offers(limit: Int? = none) -> List<Offer<Text>> {
+  prices: List<(Text, Int)> = [
+    ("small", 10),
+    ("large", 25),
+    ("license", 20),
+    ("gpu", 30),
+    ("ram", 3),
+  ]
+  prices.map(((key, price)) => offer(key, price, limit))
+}
