@@ -9,4 +9,5 @@ fn main() {
 
   one_scarce.check_files()
   one_scarce.check_small_machines()
+  for seed in 0..8 { one_scarce.check_drawn(seed) }
 }
