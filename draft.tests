@@ -1,3 +1,4 @@
+import random
 import ./bundle { Amount }
 import ./resource { unlimited }
 
@@ -25,4 +26,27 @@ test "a dearer draft is kept only while the later jobs could need the room that 
   drafts: List<Draft<Text>> = [draft("greedy", 10, 0), draft("thrifty", 6, 500)]
   expect names_kept(drafts, disk, 3) == ["greedy", "thrifty"]
   expect names_kept(drafts, disk, 2) == ["greedy"]
+}
+
+test "sweeping keeps just what comparing every pair would" (seed: u64) {
+  var rng = random.new(seed)
+  scarce = List.filled_by(rng.between(0, 3), key => {
+    capacity = if rng.below(2) == 0 { unlimited } else { 20 }
+    Resource<Int> { key, held: rng.below(20), price: rng.below(4), capacity }
+  })
+
+  later = scarce.map(_ => Total(rng.below(25)))
+  drafts = List.filled_by(rng.below(100), at => {
+    used = scarce.map(_ => Total(rng.below(20)))
+    Draft<Int> { picks: at, used, score: Score.of(1, Amount(60 - Int(used.sum()) + rng.below(8))) }
+  })
+
+  kept = worth_keeping(drafts, scarce, later)
+  for given in drafts {
+    expect kept.any(one => one.stays_within(given.score, given, scarce, later))
+  }
+
+  for given in kept {
+    expect kept.count(one => one.stays_within(given.score, given, scarce, later)) == 1
+  }
 }
