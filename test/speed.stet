@@ -1,5 +1,6 @@
 // Times the calls that README.md says are quick, on set cases and on drawn ones of the same kinds.
 
+import ./speed/big_jobs
 import ./speed/nothing_scarce
 import ./speed/one_scarce
 
@@ -10,4 +11,6 @@ fn main() {
   one_scarce.check_files()
   one_scarce.check_small_machines()
   for seed in 0..8 { one_scarce.check_drawn(seed) }
+
+  big_jobs.check_one_big_job()
 }

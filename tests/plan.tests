@@ -51,6 +51,16 @@ test "a limit on what's for sale changes what the jobs take" {
   expect with_one.cost == 80 and with_one.left.is_empty()
 }
 
+test "a bundle that's over the limit can be taken if the holdings make up the rest" {
+  jobs = [Need.any_of([one("small", 1001), one("cloud", 30)])]
+  offers = [offer("small", 10, 1000), offer("cloud", 500)]
+  with_one = plan_for(jobs, one("small", 1), offers)
+  expect with_one.bundles == [one("small", 1001)] and with_one.cost == 10_000
+
+  with_none = plan_for(jobs, Stock.empty(), offers)
+  expect with_none.bundles == [one("cloud", 30)] and with_none.cost == 15_000
+}
+
 test "nothing needless is bought at a price of 0, whichever bundle is stated first" {
   mixed = Stock.of([("x", 1), ("y", 1)])
   job = Need.any_of(each([one("x", 2), mixed], [mixed, one("x", 2)]))
