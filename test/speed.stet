@@ -13,4 +13,5 @@ fn main() {
   for seed in 0..8 { one_scarce.check_drawn(seed) }
 
   big_jobs.check_one_big_job()
+  for seed in 0..12 { big_jobs.check_drawn(seed) }
 }
