@@ -27,6 +27,13 @@ pub fn Market.of(jobs: [Requirement<K>], holdings: Bundle<K>, offers: [Offer<K>]
   Market { resources, by_key }
 }
 
+// Whether enough is held and for sale for this bundle by itself. If not, no plan can have it.
+pub fn Market.can_supply(self, bundle: Bundle<K>) -> Bool {
+  bundle.amounts.all((key, amount) => {
+    not (@by_key.get(key) is some(resource) and amount > resource.capacity)
+  })
+}
+
 // The score for what a bundle has to buy if it has all the holdings to itself.
 pub fn Market.score_alone(self, bundle: Bundle<K>) -> Score {
   var total = Score.zero()
@@ -43,13 +50,13 @@ pub fn Market.score_alone(self, bundle: Bundle<K>) -> Score {
 pub fn Market.scarce_for(self, jobs: [Requirement<K>]) -> (List<Resource<K>>, List<Total>) {
   claim result.0.size == result.1.size
 
-  demands = demands_of(jobs)
+  demands = @demands_of(jobs)
   var scarce = List<Resource<K>>(), most = List<Total>()
   for resource in @resources {
     invariant scarce.size == most.size
 
     demand = demands.get(resource.key) else Demand {}
-    if demand.most > resource.capacity or (demand.is_shared and 0 < resource.held < demand.most) {
+    if demand.is_shared and (demand.most > resource.capacity or 0 < resource.held < demand.most) {
       scarce.push(resource)
       most.push(demand.most)
     }
@@ -58,10 +65,10 @@ pub fn Market.scarce_for(self, jobs: [Requirement<K>]) -> (List<Resource<K>>, Li
   (scarce, most)
 }
 
-fn demands_of<K: Key + Copy + Owned>(jobs: [Requirement<K>]) -> Map<K, Demand> {
+fn Market.demands_of(self, jobs: [Requirement<K>]) -> Map<K, Demand> {
   var demands = Map<K, Demand>()
   for job in jobs {
-    peaks = peaks_of(job)
+    peaks = @peaks_of(job)
     for key, peak in peaks {
       edit demand = demands.get_or_insert(key, Demand {})
       if demand.most > 0 and peak > 0 { demand.is_shared = true }
@@ -76,9 +83,10 @@ fn demands_of<K: Key + Copy + Owned>(jobs: [Requirement<K>]) -> Map<K, Demand> {
 }
 
 // The most that a job could use of each of its keys.
-fn peaks_of<K: Key + Copy + Owned>(job: Requirement<K>) -> Map<K, Amount> {
+fn Market.peaks_of(self, job: Requirement<K>) -> Map<K, Amount> {
   var peaks = Map<K, Amount>()
   for bundle in job.bundles() {
+    if not @can_supply(bundle) { continue }
     for key, amount in bundle.amounts {
       edit peak = peaks.get_or_insert(key, 0)
       peak = max(peak, amount)

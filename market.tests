@@ -37,3 +37,13 @@ test "a key isn't scarce if there's enough for all, or if all of it is bought" {
 test "a key isn't scarce if only one job uses it" {
   expect scarce_keys(two_jobs()[..1], one("x", 2), [offer("x", 1), offer("y", 1)]).is_empty()
 }
+
+test "a bundle that needs more than is held and for sale makes nothing scarce" {
+  big = Stock.of([("x", 1), ("y", 3)])
+  jobs = two_jobs() + [Need.any_of([big, one("z", 1)])]
+  offers = [offer("x", 1, 7), offer("y", 1, 2), offer("z", 1)]
+  expect not Market.of(jobs, Stock.empty(), offers).can_supply(big)
+  expect scarce_keys(jobs, Stock.empty(), offers).is_empty()
+  expect Market.of(jobs, one("y", 1), offers).can_supply(big)
+  expect scarce_keys(jobs, one("y", 1), offers) == ["x", "y"]
+}

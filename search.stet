@@ -52,6 +52,9 @@ pub fn best_choice<K: Key + Copy + Owned>(
 }
 
 fn cheapest_in<K: Key + Copy + Owned>(market: Market<K>, jobs: [Requirement<K>]) -> Choice<K>? {
+  // The search would only find this out when it came to that job.
+  if jobs.any(job => not job.bundles().any(bundle => market.can_supply(bundle))) { return none }
+
   drafts = whole_drafts(market, jobs)
   best = try lowest(drafts)
   Choice { bundles: best.picks.list(), cost: best.score.cost() }
@@ -93,7 +96,7 @@ fn whole_drafts<K: Key + Copy + Owned>(
   drafts
 }
 
-// Makes a draft from each of the job's bundles.
+// Makes a draft from each of the job's bundles that could be supplied.
 fn steps_for<K: Key + Copy + Owned>(
   market: Market<K>,
   job: Requirement<K>,
@@ -103,6 +106,7 @@ fn steps_for<K: Key + Copy + Owned>(
 
   var steps = List<Step<K>>()
   for bundle in job.bundles() {
+    if not market.can_supply(bundle) { continue }
     used = scarce.map(resource => Total(bundle.amount(resource.key)))
     steps.push(Draft { picks: Frozen.of(bundle), used, score: market.score_alone(bundle) })
   }
