@@ -1,16 +1,24 @@
 // Looks up the resources by key, so that the work on a bundle depends only on its own keys, and
 // finds the few that the jobs compete for.
 
-import ./bundle { Amount, Bundle }
+part proofs/market
+
+import ./bundle { Amount, Bundle, total_of }
+import ./choice { is_choice }
 import ./enough { Requirement }
 import ./offer { Offer, are_valid, is_in_range }
-import ./resource { Resource, Total, resources_of, unlimited }
-import ./score { Score }
+import ./resource { Resource, Total, are_distinct, are_the_resources, resources_of, unlimited }
+import ./score { Score, most_points, points }
 
 pub type Market<K: Key + Copy + Owned> {
   pub readonly resources: List<Resource<K>>,
   by_key: Map<K, Resource<K>>,
 }
+  claim are_distinct(@resources)
+  claim every resource in @resources { identical(@by_key.get(resource.key), some(resource)) }
+  claim every key, _ in @by_key {
+    any resource in @resources { resource.key == key }
+  }
 
 // The most that the jobs could use of a key, and whether more than one of them could use any.
 data Demand { most: Total = 0, is_shared: Bool = false }
@@ -19,16 +27,26 @@ data Demand { most: Total = 0, is_shared: Bool = false }
 pub fn Market.of(jobs: [Requirement<K>], holdings: Bundle<K>, offers: [Offer<K>]) -> Market<K> {
   require offers.all(offer => is_in_range(offer))
   proved require are_valid(offers)
+  claim are_the_resources(result.resources, jobs, holdings, offers)
 
   resources = resources_of(jobs, holdings, offers)
   var by_key = Map<K, Resource<K>>()
-  for resource in resources { by_key[resource.key] = resource }
+  for at, resource in resources {
+    invariant every done in resources[..at] { identical(by_key.get(done.key), some(done)) }
+    invariant every key, _ in by_key {
+      any done in resources[..at] { done.key == key }
+    }
+
+    by_key[resource.key] = resource
+  }
 
   Market { resources, by_key }
 }
 
 // Whether enough is held and for sale for this bundle by itself. If not, no plan can have it.
 pub fn Market.can_supply(self, bundle: Bundle<K>) -> Bool {
+  claim result == is_usable(@resources, bundle)
+
   bundle.amounts.all((key, amount) => {
     not (@by_key.get(key) is some(resource) and amount > resource.capacity)
   })
@@ -36,8 +54,19 @@ pub fn Market.can_supply(self, bundle: Bundle<K>) -> Bool {
 
 // The score for what a bundle has to buy if it has all the holdings to itself.
 pub fn Market.score_alone(self, bundle: Bundle<K>) -> Score {
+  claim result.value() == min(points_apart(@resources, [bundle]), most_points())
+
   var total = Score.zero()
+  spec var done = SpecSet<K>()
   for key, amount in bundle.amounts {
+    invariant every other: K {
+      done.has(other) == (bundle.amounts.has(other) and not _rest.has(other))
+    }
+
+    invariant total.value() == min(points_of_keys(@resources, bundle, done), most_points())
+
+    proof one_more_key(self, bundle, done, key)
+    spec done = done.with_key(key)
     resource = @by_key.get(key) else continue
     total = total.plus(Score.of(resource.price, max(amount - resource.held, 0)))
   }
@@ -49,11 +78,15 @@ pub fn Market.score_alone(self, bundle: Bundle<K>) -> Score {
 // others, what one job takes has no effect on what another can take, or on what that costs.
 pub fn Market.scarce_for(self, jobs: [Requirement<K>]) -> (List<Resource<K>>, List<Total>) {
   claim result.0.size == result.1.size
+  claim identical(result.0, scarce_in(@resources, jobs))
+  claim every at, resource in result.0 { result.1[at] == most_over(@resources, jobs, resource.key) }
 
   demands = @demands_of(jobs)
   var scarce = List<Resource<K>>(), most = List<Total>()
-  for resource in @resources {
+  for at, resource in @resources {
     invariant scarce.size == most.size
+    invariant identical(scarce, @resources[..at].filter(done => is_scarce(@resources, jobs, done)))
+    invariant every i, done in scarce { most[i] == most_over(@resources, jobs, done.key) }
 
     demand = demands.get(resource.key) else Demand {}
     if demand.is_shared and (demand.most > resource.capacity or 0 < resource.held < demand.most) {
@@ -66,10 +99,28 @@ pub fn Market.scarce_for(self, jobs: [Requirement<K>]) -> (List<Resource<K>>, Li
 }
 
 fn Market.demands_of(self, jobs: [Requirement<K>]) -> Map<K, Demand> {
+  claim every key: K {
+    is_demand(result.get(key) else Demand {}, @resources, jobs, key)
+  }
+
   var demands = Map<K, Demand>()
-  for job in jobs {
+  for at, job in jobs {
+    invariant every _, demand in demands { demand.most <= at * Int.max_value() }
+    invariant every key: K {
+      is_demand(demands.get(key) else Demand {}, @resources, jobs[..at], key)
+    }
+
+    spec before = demands
     peaks = @peaks_of(job)
     for key, peak in peaks {
+      invariant every other: K {
+        was = before.get(other) else Demand {}
+        now = demands.get(other) else Demand {}
+        added = if _rest.has(other) { 0 } else { peaks.get(other) else 0 }
+        now.most == was.most + added
+          and now.is_shared == (was.is_shared or (was.most > 0 and added > 0))
+      }
+
       edit demand = demands.get_or_insert(key, Demand {})
       if demand.most > 0 and peak > 0 { demand.is_shared = true }
 
@@ -84,14 +135,139 @@ fn Market.demands_of(self, jobs: [Requirement<K>]) -> Map<K, Demand> {
 
 // The most that a job could use of each of its keys.
 fn Market.peaks_of(self, job: Requirement<K>) -> Map<K, Amount> {
+  claim every key: K {
+    (result.get(key) else 0) == most_in(@resources, job.bundles(), key)
+  }
+
   var peaks = Map<K, Amount>()
-  for bundle in job.bundles() {
+  for at, bundle in job.bundles() {
+    invariant every key: K {
+      (peaks.get(key) else 0) == most_in(@resources, job.bundles()[..at], key)
+    }
+
     if not @can_supply(bundle) { continue }
+    spec before = peaks
     for key, amount in bundle.amounts {
+      invariant every other: K {
+        (peaks.get(other) else 0)
+          == max(before.get(other) else 0, if _rest.has(other) { 0 } else { bundle.amount(other) })
+      }
+
       edit peak = peaks.get_or_insert(key, 0)
       peak = max(peak, amount)
     }
   }
 
   peaks
+}
+
+pub spec fn is_usable<K: Key + Copy + Owned>(resources: [Resource<K>], bundle: Bundle<K>) -> Bool {
+  every resource in resources { bundle.amount(resource.key) <= resource.capacity }
+}
+
+// Whether each job has one of its bundles, and each of those could be supplied by itself.
+pub spec fn is_usable_choice<K: Key + Copy + Owned>(
+  resources: [Resource<K>],
+  jobs: [Requirement<K>],
+  choice: [Bundle<K>],
+) -> Bool {
+  is_choice(jobs, choice) and every bundle in choice { is_usable(resources, bundle) }
+}
+
+// The score, with no limit, if each bundle had all the holdings to itself.
+pub spec fn points_apart<K: Key + Copy + Owned>(
+  resources: [Resource<K>],
+  choice: [Bundle<K>],
+) -> Int {
+  claim result >= 0
+
+  resources.sum(resource => points(resource.price, resource.bought_apart(choice)))
+}
+
+pub spec fn is_scarce<K: Key + Copy + Owned>(
+  resources: [Resource<K>],
+  jobs: [Requirement<K>],
+  resource: Resource<K>,
+) -> Bool {
+  most = most_over(resources, jobs, resource.key)
+  users(resources, jobs, resource.key) > 1
+    and (most > resource.capacity or 0 < resource.held < most)
+}
+
+pub spec fn scarce_in<K: Key + Copy + Owned>(
+  resources: [Resource<K>],
+  jobs: [Requirement<K>],
+) -> [Resource<K>] {
+  resources.filter(resource => is_scarce(resources, jobs, resource))
+}
+
+// The most that a usable one of these bundles has of a key.
+pub spec fn most_in<K: Key + Copy + Owned>(
+  resources: [Resource<K>],
+  bundles: [Bundle<K>],
+  key: K,
+) -> Int {
+  claim 0 <= result <= Int.max_value()
+  claim every bundle in bundles {
+    if is_usable(resources, bundle) { bundle.amount(key) <= result }
+  }
+
+  last = bundles.last() else return 0
+  earlier = most_in(resources, bundles[..bundles.size - 1], key)
+  if is_usable(resources, last) { max(earlier, last.amount(key)) } else { earlier }
+}
+
+pub spec fn most_over<K: Key + Copy + Owned>(
+  resources: [Resource<K>],
+  jobs: [Requirement<K>],
+  key: K,
+) -> Int {
+  claim result >= 0
+
+  jobs.sum(job => most_in(resources, job.bundles(), key))
+}
+
+// How many jobs could use a key.
+pub spec fn users<K: Key + Copy + Owned>(
+  resources: [Resource<K>],
+  jobs: [Requirement<K>],
+  key: K,
+) -> Int {
+  claim (result == 0) == (most_over(resources, jobs, key) == 0)
+
+  jobs.count(job => most_in(resources, job.bundles(), key) > 0)
+}
+
+// This is why the search only has to keep track of the scarce resources.
+pub proof fn the_rest_add_up<K: Key + Copy + Owned>(
+  resources: [Resource<K>],
+  jobs: [Requirement<K>],
+  choice: [Bundle<K>],
+  resource: Resource<K>,
+) {
+  require is_usable_choice(resources, jobs, choice),
+    any listed in resources { identical(listed, resource) }
+  claim if not is_scarce(resources, jobs, resource) {
+    total_of(choice, resource.key) <= resource.capacity
+      and resource.bought_apart(choice) == resource.bought_for(choice)
+  }
+
+  within_the_most(resources, jobs, choice, resource.key)
+  a_lone_user_adds_up(resources, jobs, choice, resource)
+  plenty_or_nothing_adds_up(resource, choice)
+}
+
+pub proof fn within_the_most<K: Key + Copy + Owned>(
+  resources: [Resource<K>],
+  jobs: [Requirement<K>],
+  choice: [Bundle<K>],
+  key: K,
+) {
+  require is_usable_choice(resources, jobs, choice)
+  claim total_of(choice, key) <= most_over(resources, jobs, key)
+  decreases jobs.size
+
+  if jobs.size > 0 {
+    within_the_most(resources, jobs[..jobs.size - 1], choice[..jobs.size - 1], key)
+  }
 }

@@ -23,18 +23,7 @@ pub fn resources_of<K: Key + Copy + Owned>(
 ) -> List<Resource<K>> {
   require offers.all(offer => is_in_range(offer))
   proved require are_valid(offers)
-  claim every resource in result { resource.held == holdings.amount(resource.key) }
-  claim every key: K {
-    if is_used(jobs, key) { is_listed(result, key) }
-  }
-
-  claim every choice: List<Bundle<K>> {
-    if is_choice(jobs, choice) { fits(result, choice) == can_buy(choice, holdings, offers) }
-  }
-
-  claim every choice: List<Bundle<K>> {
-    if is_choice(jobs, choice) { charge(result, choice) == cost_of(choice, holdings, offers) }
-  }
+  claim are_distinct(result) and are_the_resources(result, jobs, holdings, offers)
 
   var unlisted = keys_of(jobs), resources = List<Resource<K>>()
   for at, offer in offers {
@@ -46,6 +35,7 @@ pub fn resources_of<K: Key + Copy + Owned>(
       if is_used(jobs, key) { unlisted.has(key) or is_listed(resources, key) }
     }
 
+    invariant are_distinct(resources) and every listed in resources { not unlisted.has(listed.key) }
     invariant every resource in resources { is_described(resource, holdings, offers) }
     invariant every choice: List<Bundle<K>> {
       if is_choice(jobs, choice) {
@@ -72,6 +62,7 @@ pub fn resources_of<K: Key + Copy + Owned>(
       if is_used(jobs, other) { _rest.has(other) or is_listed(resources, other) }
     }
 
+    invariant are_distinct(resources) and every listed in resources { not _rest.has(listed.key) }
     invariant every resource in resources { is_described(resource, holdings, offers) }
     invariant every choice: List<Bundle<K>> {
       if is_choice(jobs, choice) {
@@ -114,6 +105,8 @@ fn keys_of<K: Key + Copy + Owned>(jobs: [Requirement<K>]) -> Set<K> {
 
 // How much of the holdings two sets of jobs would both count on, and so have to buy if they met.
 pub fn Resource.overlap(self, first: Total, second: Total) -> Amount {
+  claim result == @counted_twice(first, second)
+
   Int(max(min(first, @held) + min(second, @held) - @held, 0))
 }
 
@@ -132,6 +125,17 @@ pub spec fn fits<K: Key + Copy + Owned>(resources: [Resource<K>], choice: [Bundl
 
 pub spec fn Resource.bought_for<K: Key + Copy + Owned>(self, choice: [Bundle<K>]) -> Int {
   max(total_of(choice, @key) - @held, 0)
+}
+
+pub spec fn Resource.counted_twice(self, first: Int, second: Int) -> Int {
+  max(min(first, @held) + min(second, @held) - @held, 0)
+}
+
+// What a choice would buy if each of its bundles had all the holdings to itself.
+pub spec fn Resource.bought_apart<K: Key + Copy + Owned>(self, choice: [Bundle<K>]) -> Int {
+  claim 0 <= result <= @bought_for(choice)
+
+  choice.sum(bundle => max(bundle.amount(@key) - @held, 0))
 }
 
 // What a choice costs, however large that is.
@@ -159,6 +163,32 @@ pub spec fn is_used<K: Key + Copy + Owned>(jobs: [Requirement<K>], key: K) -> Bo
 
 pub spec fn is_listed<K: Key + Copy + Owned>(resources: [Resource<K>], key: K) -> Bool {
   any resource in resources { resource.key == key }
+}
+
+// Whether these resources say all that matters about a choice for the jobs.
+pub spec fn are_the_resources<K: Key + Copy + Owned>(
+  resources: [Resource<K>],
+  jobs: [Requirement<K>],
+  holdings: Bundle<K>,
+  offers: [Offer<K>],
+) -> Bool {
+  (every resource in resources { resource.held == holdings.amount(resource.key) })
+    and (every key: K {
+      if is_used(jobs, key) { is_listed(resources, key) }
+    })
+    and every choice: List<Bundle<K>> {
+      if is_choice(jobs, choice) {
+        fits(resources, choice) == can_buy(choice, holdings, offers)
+          and charge(resources, choice) == cost_of(choice, holdings, offers)
+      }
+    }
+}
+
+// Whether no key is listed twice.
+pub spec fn are_distinct<K: Key + Copy + Owned>(resources: [Resource<K>]) -> Bool {
+  every i, resource in resources {
+    every j, other in resources { i == j or resource.key != other.key }
+  }
 }
 
 spec fn is_offered<K: Key + Copy + Owned>(offers: [Offer<K>], key: K) -> Bool {
