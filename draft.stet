@@ -1,7 +1,9 @@
 // Drafts of a choice, and how to drop those that can't turn out best.
 
+part proofs/draft
+
 import ./resource { Resource, Total }
-import ./score { Score }
+import ./score { Score, more_units_score_more, most_points, points, points_add_up }
 
 // What some jobs take, how much that uses of each scarce resource, and its score. Wherever there's
 // a list called `later`, it has the most that the other jobs could use of each.
@@ -18,7 +20,9 @@ pub fn worth_keeping<K: Key + Copy + Owned, P: Owned>(
 ) -> List<Draft<P>> {
   require later.size == scarce.size, drafts.all(draft => draft.used.size == scarce.size)
   claim result.all(draft => draft.used.size == scarce.size)
+  claim is_pruned(result, old drafts, scarce, later)
 
+  spec given = drafts
   axis = if drafts.size > few { most_varied(drafts, scarce, later) } else { none }
   if axis is some(at) {
     drafts.sort_by(draft => draft.used.get(at) else 0)
@@ -28,11 +32,20 @@ pub fn worth_keeping<K: Key + Copy + Owned, P: Owned>(
     drafts.retain(draft => draft.used.size == scarce.size)
   }
 
+  prove is_pruned(drafts, given, scarce, later) by {
+    prove every draft in given { beats(draft, draft, scarce, later) } by {
+      beats_itself(draft, scarce, later)
+    }
+  }
+
   // A sweep only drops a draft for one that came before it, so there's one in each direction.
   for _ in 0..2 {
     invariant drafts.all(draft => draft.used.size == scarce.size)
+    invariant is_pruned(drafts, given, scarce, later)
 
+    spec before = drafts
     drafts = sweep(drafts, scarce, later, axis)
+    proof pruning_twice(drafts, before, given, scarce, later)
     drafts.reverse()
   }
 
@@ -79,15 +92,18 @@ fn sweep<K: Key + Copy + Owned, P: Owned>(
   require later.size == scarce.size, drafts.all(draft => draft.used.size == scarce.size)
   require if axis is some(at) { at < scarce.size }
   claim result.all(draft => draft.used.size == scarce.size)
+  claim is_pruned(result, old drafts, scarce, later)
 
   // The positions of the kept drafts that are still worth comparing with.
   var kept = List<Draft<P>>(), rivals = List<Size>()
-  for draft in take drafts {
+  for done, draft in take drafts {
     invariant rivals.all(at => at < kept.size)
     invariant kept.all(listed => listed.used.size == scarce.size)
+    invariant is_pruned(kept, (old drafts)[..done], scarce, later)
 
     if rivals.any(at => kept[at].stays_within(draft.score, draft, scarce, later)) { continue }
     rivals.retain(at => not draft.replaces(kept[at], scarce, later, axis))
+    proof beats_itself(draft, scarce, later)
     rivals.push(kept.size)
     kept.push(draft)
   }
@@ -125,10 +141,20 @@ fn Draft.stays_within<Picks: Owned, K: Key + Copy + Owned>(
   ignored: Size? = none,
 ) -> Bool {
   require @used.size == other.used.size == later.size == scarce.size
+  claim if result and ignored is none and bound.value() == other.score.value() {
+    beats(self, other, scarce, later)
+  }
 
   var worst = @score
   if worst.exceeds(bound) { return false }
   for at, resource in scarce {
+    invariant worst.value() <= bound.value()
+    invariant if ignored is none {
+      worst.value()
+          == min(@score.value() + handicaps(@used, other.used, scarce, later, at), most_points())
+        and every i in 0..at { has_room(scarce[i], @used[i], other.used[i], later[i]) }
+    }
+
     if at == ignored or @used[at] <= other.used[at] { continue }
     worst = worst.plus(handicap(resource, @used[at], other.used[at], later[at]) else return false)
     if worst.exceeds(bound) { return false }
@@ -145,6 +171,78 @@ inline fn handicap<K: Key + Copy + Owned>(
   theirs: Total,
   later: Total,
 ) -> Score? {
+  claim (result is not none) == has_room(resource, mine, theirs, later)
+  claim if result is some(extra) {
+    extra.value()
+      == min(points(resource.price, behind(resource, mine, theirs, later)), most_points())
+  }
+
   if mine > theirs and mine + later > resource.capacity { return none }
   Score.of(resource.price, max(resource.useful(theirs, later) - resource.useful(mine, later), 0))
+}
+
+// Whether each draft that's kept was given, and each that was given is beaten by one that's kept.
+pub spec fn is_pruned<K: Key + Copy + Owned, P: Owned>(
+  kept: [Draft<P>],
+  given: [Draft<P>],
+  scarce: [Resource<K>],
+  later: [Total],
+) -> Bool {
+  (every draft in kept {
+    any other in given { identical(draft, other) }
+  })
+    and every other in given {
+      any draft in kept { beats(draft, other, scarce, later) }
+    }
+}
+
+// Whether a is at least as good as b, even if the later jobs take what's worst for it.
+pub spec fn beats<K: Key + Copy + Owned, P: Owned>(
+  a: Draft<P>,
+  b: Draft<P>,
+  scarce: [Resource<K>],
+  later: [Total],
+) -> Bool {
+  a.used.size == b.used.size == later.size == scarce.size
+    and (every at, resource in scarce { has_room(resource, a.used[at], b.used[at], later[at]) })
+    and min(a.score.value() + handicaps(a.used, b.used, scarce, later, scarce.size), most_points())
+      <= b.score.value()
+}
+
+pub spec fn has_room<K: Key + Copy + Owned>(
+  resource: Resource<K>,
+  mine: Int,
+  theirs: Int,
+  later: Int,
+) -> Bool {
+  mine <= theirs or mine + later <= resource.capacity
+}
+
+// How much more of the holdings the later jobs could get after `theirs` than after `mine`.
+pub spec fn behind<K: Key + Copy + Owned>(
+  resource: Resource<K>,
+  mine: Int,
+  theirs: Int,
+  later: Int,
+) -> Int {
+  max(min(max(resource.held - theirs, 0), later) - min(max(resource.held - mine, 0), later), 0)
+}
+
+// What that adds to a score, over the first few resources.
+pub spec fn handicaps<K: Key + Copy + Owned>(
+  mine: [Total],
+  theirs: [Total],
+  scarce: [Resource<K>],
+  later: [Total],
+  count: Int,
+) -> Int {
+  claim result >= 0
+
+  if count <= 0 or count > min(min(mine.size, theirs.size), min(scarce.size, later.size)) {
+    return 0
+  }
+
+  at = count - 1
+  handicaps(mine, theirs, scarce, later, at)
+    + points(scarce[at].price, behind(scarce[at], mine[at], theirs[at], later[at]))
 }
