@@ -4,14 +4,19 @@
 // draft is dropped if another one is as good whatever the later jobs take. Only scarce resources
 // can make a draft with a higher score worth keeping, so if there are none, just one is kept.
 
-import ./bundle { Amount, Bundle }
-import ./choice { cost_of, is_allowed, is_best, is_exactly }
-import ./draft { Draft, worth_keeping }
+part proofs/search
+
+import ./bundle { Amount, Bundle, total_of }
+import ./choice { buys_less, cost_of, is_allowed, is_best, is_choice, is_exactly }
+import ./draft { Draft, beats, is_pruned, worth_keeping }
 import ./enough { Requirement }
-import ./market { Market }
+import ./market {
+  Market, is_scarce, is_usable, is_usable_choice, most_in, most_over, scarce_in, within_the_most,
+}
 import ./offer { Offer, are_valid, is_in_range }
-import ./resource { Resource, Total }
-import ./score { Score }
+import ./ranking { describes, dominates, is_no_worse, is_within, overlaps, rank, units }
+import ./resource { Resource, Total, Unbounded, charge, fits, is_usage }
+import ./score { Score, most_points, per_cost }
 
 // A bundle for each job, and what they cost. That's none if it's too large.
 pub data Choice<K: Key + Copy + Owned> { bundles: List<Bundle<K>>, cost: Amount? }
@@ -48,19 +53,86 @@ pub fn best_choice<K: Key + Copy + Owned>(
   }
 
   market = Market.of(jobs, holdings, offers)
-  cheapest_in(market, jobs)
+  best = try cheapest_in(market, jobs)
+  prove every rival: List<Bundle<K>> {
+    if is_allowed(jobs, rival, holdings, offers) and best.cost is not none {
+      not buys_less(rival, best.bundles, holdings)
+    }
+  } by {
+    ranking.a_part_has_fewer_units(market.resources, jobs, holdings, rival, best.bundles)
+  }
+
+  best
 }
 
 fn cheapest_in<K: Key + Copy + Owned>(market: Market<K>, jobs: [Requirement<K>]) -> Choice<K>? {
+  spec resources = market.resources
+  claim if result is some(best) {
+    is_choice(jobs, best.bundles)
+      and fits(resources, best.bundles)
+      and is_exactly(best.cost, charge(resources, best.bundles))
+  }
+
+  claim every rival: List<Bundle<K>> {
+    if is_choice(jobs, rival) and fits(resources, rival) {
+      result is some(best) and is_as_cheap(resources, best, rival)
+    }
+  }
+
+  prove every rival: List<Bundle<K>> {
+    if is_choice(jobs, rival) and fits(resources, rival) {
+      is_usable_choice(resources, jobs, rival)
+    }
+  } by {
+    what_fits_is_usable(resources, rival)
+  }
+
   // The search would only find this out when it came to that job.
   if jobs.any(job => not job.bundles().any(bundle => market.can_supply(bundle))) { return none }
 
   drafts = whole_drafts(market, jobs)
+  spec scarce = scarce_in(resources, jobs)
+  prove every rival: List<Bundle<K>> {
+    if is_choice(jobs, rival) and fits(resources, rival) {
+      any draft in drafts {
+        draft.score.value() <= charge(resources, rival) * per_cost() + units(resources, rival)
+      } and units(resources, rival) < per_cost()
+    }
+  } by {
+    ranking.a_whole_choice_ranks_truly(resources, scarce, jobs, rival)
+    prove can_match(drafts, resources, scarce, rival, jobs.size)
+  }
+
   best = try lowest(drafts)
-  Choice { bundles: best.picks.list(), cost: best.score.cost() }
+  proof ranking.a_whole_choice_ranks_truly(resources, scarce, jobs, best.picks.items())
+  choice = Choice { bundles: best.picks.list(), cost: best.score.cost() }
+  spec cost = charge(resources, choice.bundles)
+  prove fits(resources, choice.bundles)
+  prove best.score.value()
+    == min(cost * per_cost() + units(resources, choice.bundles), most_points())
+  proof score.a_score_has_its_cost(
+    best.score,
+    cost,
+    units(resources, choice.bundles),
+    choice.cost else 0,
+  )
+  prove is_exactly(choice.cost, cost)
+  prove every rival: List<Bundle<K>> {
+    if is_choice(jobs, rival) and fits(resources, rival) { is_as_cheap(resources, choice, rival) }
+  } by {
+    a_lower_score_is_as_cheap(resources, choice, best.score, rival)
+  }
+
+  choice
 }
 
 fn lowest<K: Key + Copy + Owned>(drafts: [Start<K>]) -> read Start<K>? {
+  claim (result is none) == drafts.is_empty()
+  claim if result is some(best) {
+    (any draft in drafts { identical(draft, best) })
+      and every draft in drafts { best.score.value() <= draft.score.value() }
+  }
+
   var best = 0
   for at, draft in drafts {
     if drafts[best].score.exceeds(draft.score) { best = at }
@@ -74,6 +146,14 @@ fn whole_drafts<K: Key + Copy + Owned>(
   market: Market<K>,
   jobs: [Requirement<K>],
 ) -> List<Start<K>> {
+  spec resources = market.resources
+  claim are_starts(result, resources, scarce_in(resources, jobs), jobs)
+  claim every rival: List<Bundle<K>> {
+    if is_usable_choice(resources, jobs, rival) and fits(scarce_in(resources, jobs), rival) {
+      can_match(result, resources, scarce_in(resources, jobs), rival, jobs.size)
+    }
+  }
+
   (scarce, most) = market.scarce_for(jobs)
 
   // The most that the jobs still to come could use of each scarce resource.
@@ -81,16 +161,38 @@ fn whole_drafts<K: Key + Copy + Owned>(
   var drafts: List<Start<K>> = [
     Draft { picks: :nothing, used: List.filled(scarce.size, 0), score: Score.zero() },
   ]
-  for job in jobs {
+  proof ranking.nothing_ranks_0(resources, scarce, drafts[0].picks.items())
+  for done, job in jobs {
     invariant later.size == scarce.size and drafts.all(draft => draft.used.size == scarce.size)
+    invariant is_the_most(later, resources, scarce, jobs[done..])
+    invariant are_starts(drafts, resources, scarce, jobs[..done])
+
+    // Dropping drafts hasn't lost the best choice.
+    invariant every rival: List<Bundle<K>> {
+      if is_usable_choice(resources, jobs, rival) and fits(scarce, rival) {
+        can_match(drafts, resources, scarce, rival, done)
+      }
+    }
 
     var steps = steps_for(market, job, scarce)
     later = less_one_job(later, steps, scarce.size)
+    prove is_the_most(later, resources, scarce, jobs[done + 1..])
 
     // Of many bundles that use nothing scarce, say, only one has to be tried with every draft.
+    spec all_steps = steps
     if drafts.size > 1 { steps = worth_keeping(steps, scarce, most) }
+    proof pruned_steps_still_cover(steps, all_steps, resources, scarce, most, job)
 
-    drafts = extend_all(drafts, steps, scarce, later)
+    spec shorter = drafts
+    drafts = extend_all(market, drafts, steps, scarce, later)
+    proof starts_grow(drafts, shorter, steps, resources, scarce, jobs, done)
+    prove every rival: List<Bundle<K>> {
+      if is_usable_choice(resources, jobs, rival) and fits(scarce, rival) {
+        can_match(drafts, resources, scarce, rival, done + 1)
+      }
+    } by {
+      still_matches(shorter, steps, drafts, jobs, resources, scarce, most, later, rival, done)
+    }
   }
 
   drafts
@@ -103,10 +205,16 @@ fn steps_for<K: Key + Copy + Owned>(
   scarce: [Resource<K>],
 ) -> List<Step<K>> {
   claim result.all(step => step.used.size == scarce.size)
+  claim are_steps(result, market.resources, scarce, job)
+  claim has_each_usable(result, market.resources, job.bundles())
 
   var steps = List<Step<K>>()
-  for bundle in job.bundles() {
+  for at, bundle in job.bundles() {
+    invariant are_steps(steps, market.resources, scarce, job)
+    invariant has_each_usable(steps, market.resources, job.bundles()[..at])
+
     if not market.can_supply(bundle) { continue }
+    proof ranking.a_lone_bundle_shares_nothing(market.resources, scarce, bundle)
     used = scarce.map(resource => Total(bundle.amount(resource.key)))
     steps.push(Draft { picks: Frozen.of(bundle), used, score: market.score_alone(bundle) })
   }
@@ -122,6 +230,9 @@ fn less_one_job<K: Key + Copy + Owned>(
 ) -> List<Total> {
   require amounts.size == count, steps.all(step => step.used.size == count)
   claim result.size == count
+  claim every at, amount in result {
+    amount == (old amounts)[at] or any step in steps { amount >= (old amounts)[at] - step.used[at] }
+  }
 
   for at in 0..count {
     var most: Total = 0
@@ -135,8 +246,9 @@ fn less_one_job<K: Key + Copy + Owned>(
   amounts
 }
 
-// Returns the drafts that are worth keeping after one more job.
+// Returns the drafts that are worth keeping after one more job. Only the claims use the market.
 fn extend_all<K: Key + Copy + Owned>(
+  market: Market<K>,
   drafts: [Start<K>],
   steps: [Step<K>],
   scarce: [Resource<K>],
@@ -146,19 +258,40 @@ fn extend_all<K: Key + Copy + Owned>(
   require steps.all(step => step.used.size == scarce.size)
   claim result.all(draft => draft.used.size == scarce.size)
 
+  spec resources = market.resources
+  spec are_right = (every draft in drafts { is_right(draft, resources, scarce) })
+    and every step in steps { describes(step, [step.picks.value], resources, scarce) }
+  claim if are_right {
+    are_extensions(result, drafts, steps, resources, scarce)
+      and every step in steps { covers_each(result, resources, scarce, later, drafts, step) }
+  }
+
   var kept = List<Start<K>>(), settled = max(drafts.size, 1000)
   for i, step in steps {
     invariant kept.all(draft => draft.used.size == scarce.size)
 
-    for draft in drafts {
-      invariant kept.all(listed => listed.used.size == scarce.size)
+    // Each extension that fits was kept, or is dominated by one that was.
+    invariant if are_right {
+      are_extensions(kept, drafts, steps, resources, scarce)
+        and every done in steps[..i] { covers_each(kept, resources, scarce, later, drafts, done) }
+    }
 
-      if extended(draft, step, scarce) is some(longer) { kept.push(longer) }
+    for j, draft in drafts {
+      invariant kept.all(listed => listed.used.size == scarce.size)
+      invariant if are_right {
+        are_extensions(kept, drafts, steps, resources, scarce)
+          and covers_each(kept, resources, scarce, later, drafts[..j], step)
+          and every done in steps[..i] { covers_each(kept, resources, scarce, later, drafts, done) }
+      }
+
+      if extended(market, draft, step, scarce) is some(longer) { kept.push(longer) }
     }
 
     // Dropping drafts along the way keeps a job with many steps from using much more memory.
     if i == steps.size - 1 or kept.size > 4 * settled {
+      spec before = kept
       kept = worth_keeping(kept, scarce, later)
+      proof pruned_starts_still_cover(kept, before, resources, scarce, later)
       settled = max(settled, kept.size)
     }
   }
@@ -166,8 +299,10 @@ fn extend_all<K: Key + Copy + Owned>(
   kept
 }
 
-// Returns none if the two together would need more than is held and for sale.
+// Returns none if the two together would need more than is held and for sale. Only the claims use
+// the market.
 fn extended<K: Key + Copy + Owned>(
+  market: Market<K>,
   draft: Start<K>,
   step: Step<K>,
   scarce: [Resource<K>],
@@ -175,9 +310,28 @@ fn extended<K: Key + Copy + Owned>(
   require draft.used.size == step.used.size == scarce.size
   claim if result is some(longer) { longer.used.size == scarce.size }
 
+  spec resources = market.resources
+  spec start = draft.picks.items()
+  spec pick = [step.picks.value]
+  spec are_right =
+    describes(draft, start, resources, scarce) and describes(step, pick, resources, scarce)
+  claim if are_right { (result is not none) == fits(scarce, start + pick) }
+  claim if are_right and result is some(longer) {
+    identical(longer.picks.items(), start + pick)
+      and describes(longer, start + pick, resources, scarce)
+  }
+
+  proof ranking.totals_add_up(start, pick)
+  proof ranking.ranks_add_up(resources, scarce, start, pick)
   var used = List<Total>(), total = draft.score.plus(step.score)
   for at, resource in scarce {
     invariant used.size == at
+    invariant if are_right {
+      apart = rank(resources, scarce, start) + rank(resources, scarce, pick)
+      is_usage(scarce[..at], used, start + pick)
+        and fits(scarce[..at], start + pick)
+        and total.value() == min(apart + overlaps(scarce[..at], start, pick), most_points())
+    }
 
     amount = draft.used[at] + step.used[at]
     if amount > resource.capacity { return none }
@@ -189,8 +343,12 @@ fn extended<K: Key + Copy + Owned>(
 }
 
 fn Picks.list(self) -> List<Bundle<K>> {
+  claim identical(result, @items())
+
   var bundles = List<Bundle<K>>(), rest = self
   while rest is :after(earlier, pick) {
+    invariant identical(@items(), rest.items() + bundles.reversed())
+
     bundles.push(pick.value)
     rest = earlier.value
   }
