@@ -1,6 +1,7 @@
 // Times the calls that README.md says are quick, on set cases and on drawn ones of the same kinds.
 
 import ./speed/big_jobs
+import ./speed/common_keys
 import ./speed/nothing_scarce
 import ./speed/one_scarce
 
@@ -14,4 +15,6 @@ fn main() {
 
   big_jobs.check_one_big_job()
   for seed in 0..12 { big_jobs.check_drawn(seed) }
+
+  common_keys.check_a_base_and_choices()
 }
