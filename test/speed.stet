@@ -17,4 +17,5 @@ fn main() {
   for seed in 0..12 { big_jobs.check_drawn(seed) }
 
   common_keys.check_a_base_and_choices()
+  for seed in 0..3 { common_keys.check_drawn(seed) }
 }
