@@ -6,6 +6,8 @@ must not panic
 
 import ./bundle { is_sum_less, is_sum_within, renamed_totals }
 import ./ceiling { any_allows, any_contains, are_distinct_maximums, highest_below }
+import ./clues { Clues }
+import ./minimums { Minimums }
 import ./offer
 import ./plan
 
@@ -61,10 +63,16 @@ pub fn Requirement.any_of(bundles: [Bundle<K>]) -> Requirement<K> {
     result.is_met_by(holdings) == any bundle in bundles { holdings.contains(bundle) }
   }
 
-  var requirement = Requirement<K>.impossible()
-  for bundle in bundles { requirement.accept(bundle) }
+  var least = Minimums<K>.empty()
+  for at, bundle in bundles {
+    invariant every holdings: Bundle<K> {
+      least.is_met_by(holdings) == any done in bundles[..at] { holdings.contains(done) }
+    }
 
-  requirement
+    least.accept(bundle)
+  }
+
+  Requirement.of(least)
 }
 
 // The minimum bundles, none of which contains another.
@@ -94,7 +102,12 @@ pub fn Requirement.implies(self, other: Requirement<K>) -> Bool {
     if @is_met_by(holdings) { other.is_met_by(holdings) }
   }
 
-  @minimums.all(bundle => other.is_met_by(bundle))
+  var clues = other.no_clues()
+  for bundle in @minimums {
+    if not other.is_met_using(edit clues, bundle) { return false }
+  }
+
+  true
 }
 
 // The requirement that's met when at least one of the two is.
@@ -103,7 +116,7 @@ pub fn Requirement.either(self, other: Requirement<K>) -> Requirement<K> {
     result.is_met_by(holdings) == (@is_met_by(holdings) or other.is_met_by(holdings))
   }
 
-  var combined = copy self
+  var combined = Minimums.of(self)
   for at, bundle in other.minimums {
     invariant every holdings: Bundle<K> {
       combined.is_met_by(holdings)
@@ -113,7 +126,7 @@ pub fn Requirement.either(self, other: Requirement<K>) -> Requirement<K> {
     combined.accept(bundle)
   }
 
-  combined
+  Requirement.of(combined)
 }
 
 // The requirement to meet both at once. They share resources, so 4 machines and 3 machines need 4.
@@ -122,7 +135,7 @@ pub fn Requirement.both(self, other: Requirement<K>) -> Requirement<K> {
     result.is_met_by(holdings) == (@is_met_by(holdings) and other.is_met_by(holdings))
   }
 
-  var combined = Requirement<K>.impossible()
+  var combined = Minimums<K>.empty(), clues = other.no_clues()
   for i, mine in @minimums {
     invariant every holdings: Bundle<K> {
       combined.is_met_by(holdings)
@@ -130,7 +143,7 @@ pub fn Requirement.both(self, other: Requirement<K>) -> Requirement<K> {
     }
 
     // If this bundle already meets both, pairing it could only make larger ones.
-    if other.is_met_by(mine) {
+    if other.is_met_using(edit clues, mine) {
       combined.accept(mine)
       continue
     }
@@ -148,7 +161,7 @@ pub fn Requirement.both(self, other: Requirement<K>) -> Requirement<K> {
     }
   }
 
-  combined
+  Requirement.of(combined)
 }
 
 // The requirement to meet one and then the other from what's left. Each uses up its own resources,
@@ -240,7 +253,7 @@ pub fn Requirement.renamed(self, names: Map<K, K>) -> Requirement<K> fails Amoun
   }
 
   totals = @minimums.map(bundle => renamed_totals(bundle, names))
-  var renamed = Requirement<K>.impossible()
+  var renamed = Minimums<K>.empty()
   for at, bundle in @minimums {
     invariant every holdings: Bundle<K> {
       renamed.is_met_by(holdings)
@@ -262,7 +275,7 @@ pub fn Requirement.renamed(self, names: Map<K, K>) -> Requirement<K> fails Amoun
     renamed.accept(moved)
   }
 
-  renamed
+  Requirement.of(renamed)
 }
 
 // The largest holdings that still fall short, in no particular order. Each is a ceiling, since it
@@ -285,7 +298,7 @@ fn Requirement.sums_that_fit(self, other: Requirement<K>) -> Requirement<K> {
     result.is_met_by(holdings) == any mine in @minimums { other.is_met_after(mine, holdings) }
   }
 
-  var sums = Requirement<K>.impossible()
+  var sums = Minimums<K>.empty()
   for i, mine in @minimums {
     invariant every holdings: Bundle<K> {
       sums.is_met_by(holdings) == any done in @minimums[..i] { other.is_met_after(done, holdings) }
@@ -304,7 +317,7 @@ fn Requirement.sums_that_fit(self, other: Requirement<K>) -> Requirement<K> {
     }
   }
 
-  sums
+  Requirement.of(sums)
 }
 
 // Given the positions of a bundle and of one of the other's, returns those of a pair whose sum is
@@ -357,15 +370,30 @@ fn Requirement.accepts_total(self, first: Bundle<K>, second: Bundle<K>) -> Bool 
   @minimums.any(bundle => second.contains(bundle.without(first)))
 }
 
-// Adds one more way to meet the requirement, and keeps only the minimum bundles.
-fn Requirement.accept(edit self, take bundle: Bundle<K>) {
+fn Requirement.of(take least: Minimums<K>) -> Requirement<K> {
   claim every holdings: Bundle<K> {
-    @is_met_by(holdings) == ((old self).is_met_by(holdings) or holdings.contains(old bundle))
+    result.is_met_by(holdings) == (old least).is_met_by(holdings)
   }
 
-  if @is_met_by(bundle) { return }
-  @minimums.retain(listed => not listed.contains(bundle))
-  @minimums.push(bundle)
+  Requirement { minimums: least.into_list() }
+}
+
+fn Requirement.no_clues(self) -> List<Clues> {
+  claim result.size == @minimums.size
+
+  List.filled(@minimums.size, Clues.empty())
+}
+
+// The same as `is_met_by`, but quicker over many calls. It has clues for each of the bundles.
+fn Requirement.is_met_using(self, edit clues: [Clues], holdings: Bundle<K>) -> Bool {
+  require clues.size == @minimums.size
+  claim result == @is_met_by(holdings)
+
+  for at, bundle in @minimums {
+    if clues[at].is_within(bundle, holdings) { return true }
+  }
+
+  false
 }
 
 // Whether two holdings together are enough. The sums here are exact, however large they are.
