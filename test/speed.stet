@@ -1,6 +1,7 @@
 // Times the calls that README.md says are quick, on set cases and on drawn ones of the same kinds.
 
 import ./speed/big_jobs
+import ./speed/ceilings
 import ./speed/common_keys
 import ./speed/nothing_scarce
 import ./speed/one_scarce
@@ -18,4 +19,6 @@ fn main() {
 
   common_keys.check_a_base_and_choices()
   for seed in 0..3 { common_keys.check_drawn(seed) }
+
+  ceilings.check_licenses()
 }
