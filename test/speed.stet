@@ -21,4 +21,5 @@ fn main() {
   for seed in 0..3 { common_keys.check_drawn(seed) }
 
   ceilings.check_licenses()
+  for seed in 0..8 { ceilings.check_drawn(seed) }
 }

@@ -50,3 +50,25 @@ pub fn check_licenses() {
   ]
   check_each_order(bundles_from(nested, 5), 96, "56 bundles")
 }
+
+// Draws a requirement in which holding some key swaps one set of pairs for another. A part of it
+// then has far more ceilings than the whole. Each such key adds as many as there were to begin
+// with.
+pub fn check_drawn(seed: Int) {
+  var rng = random.new(seed), count: Size = 1 << 7
+  var lines: List<Text> = ["a# a#, b# b#", "c# d#"], switches = List<Text>()
+  for at in 0..rng.between(1, 4) {
+    switch = "switch{at}"
+    lines.push("a# b# {switch}")
+    lines.push("c# {switch}, d# {switch}")
+    for other in switches { lines.push("{switch} {other}") }
+    switches.push(switch)
+    count += 1 << 7
+  }
+
+  // Keys that are enough by themselves add a limit to every ceiling.
+  for at in 0..rng.below(40) { lines.push("alone{at}_#") }
+
+  rng.shuffle(edit lines[2..])
+  check_each_order(bundles_from(lines, 7), count, "the ceilings from seed {seed}")
+}
