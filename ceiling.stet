@@ -1,5 +1,6 @@
 // Upper limits on resources, which describe holdings that fall short.
 
+import random
 import ./bundle { Amount, Bundle }
 
 // A key that isn't listed is unlimited, since no amount of it would help. That's the opposite of a
@@ -16,6 +17,9 @@ Ceiling<K: Key + Copy + Owned + Shown> is Shown {
     "at most \{{@limits.map((key, limit) => "{key}: {limit}").join(", ")}}"
   }
 }
+
+// This many ceilings are never a reason to start again.
+const too_few_to_matter = 32
 
 // Returns none if the key is unlimited.
 pub fn Ceiling.limit(self, key: K) -> Amount? { @limits.get(key) }
@@ -40,36 +44,76 @@ pub fn Ceiling.contains(self, other: Ceiling<K>) -> Bool {
 
 // Returns the highest ceilings that allow none of these bundles.
 pub fn highest_below<K: Key + Copy + Owned>(bundles: [Bundle<K>]) -> List<Ceiling<K>> {
-  claim are_distinct_maximums(result)
-  claim every holdings: Bundle<K> {
-    any_allows(result, holdings) == every bundle in bundles { not holdings.contains(bundle) }
+  claim are_highest_below(result, bundles)
+
+  // Keys have no order of their own, and a few orders make far more ceilings along the way than the
+  // rest do. So the order that they were met in takes turns with shuffled ones, and each turn gets
+  // further before it gives up. The seed is fixed, so that a call always gives the same list.
+  met = keys_as_met(bundles)
+  var patience: Size = 2, rng = random.new(0)
+  loop {
+    invariant patience >= 2
+    decreases (1 << 56) - patience
+
+    if rule_out_all(bundles, met, patience) is some(ceilings) { return ceilings }
+    var shuffled = copy met
+    rng.shuffle(edit shuffled)
+    if rule_out_all(bundles, shuffled, patience) is some(ceilings) { return ceilings }
+    patience = min(2 * patience, 1 << 56)
+  }
+}
+
+fn keys_as_met<K: Key + Copy + Owned>(bundles: [Bundle<K>]) -> List<K> {
+  var keys = Set<K>()
+  for bundle in bundles {
+    for key, _ in bundle.amounts { keys.add(key) }
   }
 
-  claim every ceiling: Ceiling<K> {
-    any_contains(result, ceiling) == every bundle in bundles { not ceiling.allows(bundle) }
-  }
+  keys.keys()
+}
+
+// Takes the bundles in stages, by their last key and its amount. After each stage there are never
+// more ceilings than at the end, but partway through one there may be. It gives up if there are
+// over `patience` times as many as it knows that there have to be.
+fn rule_out_all<K: Key + Copy + Owned>(
+  bundles: [Bundle<K>],
+  keys: [K],
+  patience: Size,
+) -> List<Ceiling<K>>? {
+  claim if result is some(ceilings) { are_highest_below(ceilings, bundles) }
+  claim result is not none or patience < 1 << 56
+
+  var numbers = Map<K, Size>()
+  for number, key in keys { numbers[key] = number }
 
   var ceilings: List<Ceiling<K>> = [Ceiling { limits: Map() }]
-  for bundle in in_key_order(bundles) { rule_out(edit ceilings, bundle) }
+  var stage: (Size, Amount)? = none, known = too_few_to_matter
+
+  // A bundle with one key never adds to the ceilings, so it's cheapest while there's just one.
+  ordered = bundles.sorted_by(bundle => (bundle.amounts.size > 1, last_key_first(bundle, numbers)))
+  for at, bundle in ordered {
+    invariant known >= too_few_to_matter
+    invariant are_highest_below(ceilings, ordered[..at])
+
+    last: (Size, Amount)? = last_key_first(bundle, numbers).first()
+    if last != stage {
+      stage = last
+      known = max(known, ceilings.size)
+    }
+
+    if ceilings.size / known > patience { return none }
+    rule_out(edit ceilings, bundle)
+  }
 
   ceilings
 }
 
-// Puts every bundle that uses just the first few keys before any that uses a later one. Those
-// bundles never have more ceilings than the whole list, while an arbitrary part of it may have
-// exponentially more. Keys have no order of their own, so they're numbered as they're met.
-fn in_key_order<K: Key + Copy + Owned>(bundles: [Bundle<K>]) -> List<Bundle<K>> {
-  claim is_permutation(result, bundles)
-
-  var numbers = Map<K, Size>()
-  bundles.sorted_by(bundle => {
-    var needs = List<(Size, Amount)>()
-    for key, amount in bundle.amounts {
-      needs.push((numbers.get_or_insert(key, numbers.size), amount))
-    }
-
-    needs.sorted().reversed()
-  })
+// A bundle's amounts, each with the number of its key.
+fn last_key_first<K: Key + Copy + Owned>(
+  bundle: Bundle<K>,
+  numbers: Map<K, Size>,
+) -> List<(Size, Amount)> {
+  bundle.amounts.filter_map((key, amount) => (try numbers.get(key), amount)).sorted().reversed()
 }
 
 // Lowers the ceilings just enough that none allows the bundle.
@@ -189,6 +233,20 @@ pub spec fn any_allows<K: Key + Copy + Owned>(ceilings: [Ceiling<K>], holdings: 
 
 pub spec fn any_contains<K: Key + Copy + Owned>(ceilings: [Ceiling<K>], other: Ceiling<K>) -> Bool {
   any ceiling in ceilings { ceiling.contains(other) }
+}
+
+// Whether these are just the highest ceilings that allow none of the bundles.
+pub spec fn are_highest_below<K: Key + Copy + Owned>(
+  ceilings: [Ceiling<K>],
+  bundles: [Bundle<K>],
+) -> Bool {
+  are_distinct_maximums(ceilings)
+    and (every holdings: Bundle<K> {
+      any_allows(ceilings, holdings) == every bundle in bundles { not holdings.contains(bundle) }
+    })
+    and every other: Ceiling<K> {
+      any_contains(ceilings, other) == every bundle in bundles { not other.allows(bundle) }
+    }
 }
 
 // Whether no listed ceiling contains another.
