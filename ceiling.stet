@@ -2,6 +2,7 @@
 
 import random
 import ./bundle { Amount, Bundle }
+import ./clues { Clues }
 
 // A key that isn't listed is unlimited, since no amount of it would help. That's the opposite of a
 // bundle, so here a limit of zero is stored.
@@ -86,7 +87,7 @@ fn rule_out_all<K: Key + Copy + Owned>(
   var numbers = Map<K, Size>()
   for number, key in keys { numbers[key] = number }
 
-  var ceilings: List<Ceiling<K>> = [Ceiling { limits: Map() }]
+  var ceilings: List<Ceiling<K>> = [Ceiling { limits: Map() }], clues = Clues.empty()
   var stage: (Size, Amount)? = none, known = too_few_to_matter
 
   // A bundle with one key never adds to the ceilings, so it's cheapest while there's just one.
@@ -102,7 +103,7 @@ fn rule_out_all<K: Key + Copy + Owned>(
     }
 
     if ceilings.size / known > patience { return none }
-    rule_out(edit ceilings, bundle)
+    rule_out(edit ceilings, bundle, edit clues)
   }
 
   ceilings
@@ -117,114 +118,100 @@ fn last_key_first<K: Key + Copy + Owned>(
 }
 
 // Lowers the ceilings just enough that none allows the bundle.
-fn rule_out<K: Key + Copy + Owned>(edit ceilings: List<Ceiling<K>>, bundle: Bundle<K>) {
-  proved require are_distinct_maximums(ceilings)
-  claim are_distinct_maximums(ceilings)
-  claim every holdings: Bundle<K> {
-    any_allows(ceilings, holdings)
-      == (any_allows(old ceilings, holdings) and not holdings.contains(bundle))
-  }
-
-  claim every other: Ceiling<K> {
-    any_contains(ceilings, other)
-      == (any_contains(old ceilings, other) and not other.allows(bundle))
-  }
-
-  too_high = ceilings.filter(ceiling => ceiling.allows(bundle))
-  ceilings.retain(ceiling => not ceiling.allows(bundle))
-  spec kept = ceilings
-  for at, ceiling in too_high {
-    invariant are_distinct_maximums(ceilings)
-    invariant every holdings: Bundle<K> {
-      any_allows(ceilings, holdings)
-        == (any_allows(kept, holdings)
-          or (any_allows(too_high[..at], holdings) and not holdings.contains(bundle)))
-    }
-
-    invariant every other: Ceiling<K> {
-      any_contains(ceilings, other)
-        == (any_contains(kept, other)
-          or (any_contains(too_high[..at], other) and not other.allows(bundle)))
-    }
-
-    add_lowered(edit ceilings, ceiling, bundle)
-  }
-}
-
-// Adds each way to lower a ceiling below a bundle, which is to be one short of one of its keys.
-fn add_lowered<K: Key + Copy + Owned>(
+fn rule_out<K: Key + Copy + Owned>(
   edit ceilings: List<Ceiling<K>>,
-  high: Ceiling<K>,
   bundle: Bundle<K>,
+  edit clues: Clues,
 ) {
-  proved require are_distinct_maximums(ceilings), high.allows(bundle)
-  claim are_distinct_maximums(ceilings)
-  claim every holdings: Bundle<K> {
-    any_allows(ceilings, holdings)
-      == (any_allows(old ceilings, holdings)
-        or (high.allows(holdings) and not holdings.contains(bundle)))
-  }
+  too_high = positions_where(ceilings, ceiling => ceiling.allows(bundle))
+  if too_high.is_empty() { return }
 
-  claim every other: Ceiling<K> {
-    any_contains(ceilings, other)
-      == (any_contains(old ceilings, other) or (high.contains(other) and not other.allows(bundle)))
-  }
-
+  // The way to stop allowing a bundle is to be one short of one of its keys.
+  var lowered = List<Ceiling<K>>()
   for key, amount in bundle.amounts {
-    invariant every holdings: Bundle<K> {
-      any_allows(ceilings, holdings)
-        == (any_allows(old ceilings, holdings)
-          or (high.allows(holdings) and any done, needed in bundle.amounts {
-            not _rest.has(done) and holdings.amount(done) < needed
-          }))
-    }
-
-    invariant every other: Ceiling<K> {
-      any_contains(ceilings, other)
-        == (any_contains(old ceilings, other)
-          or (high.contains(other) and any done, needed in bundle.amounts {
-            not _rest.has(done) and other.limit(done) is some(limit) and limit < needed
-          }))
-    }
-
     // Nothing falls short of 0. Bundle claims not to store one, but a program that imports this
     // package can't use that claim to prove that the limit is an Amount.
-    if amount > 0 { add_if_highest(edit ceilings, high.lowered(key, amount - 1)) }
+    if amount > 0 {
+      lowered.append(lowered_at(ceilings, too_high, key, amount - 1, edit clues))
+    }
   }
+
+  ceilings.retain(ceiling => not ceiling.allows(bundle))
+
+  ceilings.append(lowered)
 }
 
-fn Ceiling.lowered(self, key: K, limit: Amount) -> Ceiling<K> {
-  proved require if @limit(key) is some(higher) { limit <= higher } else { limit < Int.max_value() }
-  claim every holdings: Bundle<K> {
-    result.allows(holdings) == (@allows(holdings) and holdings.amount(key) <= limit)
+// Gives each ceiling that's too high this lower limit, unless another ceiling contains the result.
+fn lowered_at<K: Key + Copy + Owned>(
+  ceilings: [Ceiling<K>],
+  too_high: [Size],
+  key: K,
+  limit: Amount,
+  edit clues: Clues,
+) -> List<Ceiling<K>> {
+  require too_high.all(at => at < ceilings.size), limit < Int.max_value()
+
+  // No ceiling contains another, so only one that was lower at this key could come to do so.
+  var top = 0
+  for at in too_high { top = max(top, ceilings[at].height(key)) }
+
+  rivals = positions_where(ceilings, ceiling => limit <= ceiling.height(key) < top)
+  var lowered = List<Ceiling<K>>()
+  for at in too_high {
+    low = ceilings[at].lowered(key, limit)
+    if has_higher(ceilings, rivals, at, low, edit clues) { continue }
+
+    lowered.push(low)
   }
 
-  claim every other: Ceiling<K> {
-    result.contains(other)
-      == (@contains(other) and other.limit(key) is some(lower) and lower <= limit)
+  lowered
+}
+
+// Whether one of the rivals, apart from the one at `except`, contains a ceiling.
+fn has_higher<K: Key + Copy + Owned>(
+  ceilings: [Ceiling<K>],
+  rivals: [Size],
+  skipped: Size,
+  low: Ceiling<K>,
+  edit clues: Clues,
+) -> Bool {
+  require rivals.all(at => at < ceilings.size)
+
+  for at in rivals {
+    if at != skipped and ceilings[at].contains_using(edit clues, low) { return true }
   }
+
+  false
+}
+
+inline fn positions_where<K: Key + Copy + Owned>(
+  ceilings: [Ceiling<K>],
+  passes: pure fn(Ceiling<K>) -> Bool,
+) -> List<Size> {
+  claim result.all(at => at < ceilings.size)
+
+  var positions = List<Size>()
+  for at, ceiling in ceilings {
+    if passes(ceiling) { positions.push(at) }
+  }
+
+  positions
+}
+
+// The most of a key that this ceiling allows.
+fn Ceiling.height(self, key: K) -> Amount { @limit(key) else Int.max_value() }
+
+fn Ceiling.lowered(self, key: K, limit: Amount) -> Ceiling<K> {
+  require limit < Int.max_value()
 
   var limits = copy @limits
   limits[key] = limit
   Ceiling { limits }
 }
 
-fn add_if_highest<K: Key + Copy + Owned>(edit ceilings: List<Ceiling<K>>, take added: Ceiling<K>) {
-  proved require are_distinct_maximums(ceilings)
-  claim are_distinct_maximums(ceilings)
-  claim every holdings: Bundle<K> {
-    any_allows(ceilings, holdings)
-      == (any_allows(old ceilings, holdings) or (old added).allows(holdings))
-  }
-
-  claim every other: Ceiling<K> {
-    any_contains(ceilings, other)
-      == (any_contains(old ceilings, other) or (old added).contains(other))
-  }
-
-  if ceilings.any(listed => listed.contains(added)) { return }
-  ceilings.retain(listed => not added.contains(listed))
-  ceilings.push(added)
+// The same as `contains`, but quicker over many calls.
+inline fn Ceiling.contains_using(self, edit clues: Clues, other: Ceiling<K>) -> Bool {
+  clues.all(@limits, (key, limit) => other.limit(key) is some(lower) and lower <= limit)
 }
 
 pub spec fn any_allows<K: Key + Copy + Owned>(ceilings: [Ceiling<K>], holdings: Bundle<K>) -> Bool {
