@@ -1,5 +1,7 @@
 // Upper limits on resources, which describe holdings that fall short.
 
+part proofs/ceiling
+
 import random
 import ./bundle { Amount, Bundle }
 import ./clues { Clues }
@@ -117,26 +119,57 @@ fn last_key_first<K: Key + Copy + Owned>(
   bundle.amounts.filter_map((key, amount) => (try numbers.get(key), amount)).sorted().reversed()
 }
 
-// Lowers the ceilings just enough that none allows the bundle.
+// Lowers the ceilings just enough that none allows the bundle. What its claims need is a condition
+// and not a `proved require`, since a program that imports this package would have to prove that.
 fn rule_out<K: Key + Copy + Owned>(
   edit ceilings: List<Ceiling<K>>,
   bundle: Bundle<K>,
   edit clues: Clues,
 ) {
+  claim if are_distinct_maximums(old ceilings) { is_ruled_out(ceilings, old ceilings, bundle) }
+
   too_high = positions_where(ceilings, ceiling => ceiling.allows(bundle))
   if too_high.is_empty() { return }
 
   // The way to stop allowing a bundle is to be one short of one of its keys.
   var lowered = List<Ceiling<K>>()
   for key, amount in bundle.amounts {
+    invariant if are_distinct_maximums(ceilings) {
+      are_distinct_maximums(lowered)
+        and (every low in lowered {
+          is_new(low, ceilings, bundle) and any done, _ in bundle.amounts {
+            not _rest.has(done) and is_just_short(low, bundle, done)
+          }
+        })
+        and every done, _ in bundle.amounts {
+          _rest.has(done) or has_each_way(lowered, ceilings, bundle, done)
+        }
+    }
+
     // Nothing falls short of 0. Bundle claims not to store one, but a program that imports this
     // package can't use that claim to prove that the limit is an Amount.
     if amount > 0 {
-      lowered.append(lowered_at(ceilings, too_high, key, amount - 1, edit clues))
+      more = lowered_at(ceilings, too_high, key, amount - 1, edit clues)
+      prove if are_distinct_maximums(ceilings) {
+        are_distinct_maximums(lowered + more)
+          and has_each_way(more, ceilings, bundle, key)
+          and every low in more {
+            is_new(low, ceilings, bundle) and is_just_short(low, bundle, key)
+          }
+      } by {
+        each_way_is_kept(more, ceilings, too_high, bundle, key)
+        different_keys_do_not_clash(lowered, more, bundle, key)
+      }
+
+      lowered.append(more)
     }
   }
 
+  spec before = ceilings
   ceilings.retain(ceiling => not ceiling.allows(bundle))
+  prove if are_distinct_maximums(before) { is_ruled_out(ceilings + lowered, before, bundle) } by {
+    nothing_is_lost(before, ceilings, lowered, bundle)
+  }
 
   ceilings.append(lowered)
 }
@@ -151,15 +184,29 @@ fn lowered_at<K: Key + Copy + Owned>(
 ) -> List<Ceiling<K>> {
   require too_high.all(at => at < ceilings.size), limit < Int.max_value()
 
+  spec can_lower = are_distinct_maximums(ceilings)
+    and too_high.all_distinct(at => at)
+    and every at in too_high { ceilings[at].height(key) > limit }
+  claim if can_lower { are_lowered(result, ceilings, too_high, key, limit) }
+
   // No ceiling contains another, so only one that was lower at this key could come to do so.
   var top = 0
-  for at in too_high { top = max(top, ceilings[at].height(key)) }
+  for done, at in too_high {
+    invariant every earlier in too_high[..done] { ceilings[earlier].height(key) <= top }
+
+    top = max(top, ceilings[at].height(key))
+  }
 
   rivals = positions_where(ceilings, ceiling => limit <= ceiling.height(key) < top)
   var lowered = List<Ceiling<K>>()
-  for at in too_high {
+  for done, at in too_high {
+    invariant if can_lower { are_lowered(lowered, ceilings, too_high[..done], key, limit) }
+
     low = ceilings[at].lowered(key, limit)
     if has_higher(ceilings, rivals, at, low, edit clues) { continue }
+    prove if can_lower { is_only_under(low, ceilings, at) } by {
+      only_a_rival_could_cover(ceilings, rivals, at, low, key, limit, top)
+    }
 
     lowered.push(low)
   }
@@ -176,6 +223,7 @@ fn has_higher<K: Key + Copy + Owned>(
   edit clues: Clues,
 ) -> Bool {
   require rivals.all(at => at < ceilings.size)
+  claim result == any at in rivals { at != skipped and ceilings[at].contains(low) }
 
   for at in rivals {
     if at != skipped and ceilings[at].contains_using(edit clues, low) { return true }
@@ -189,9 +237,13 @@ inline fn positions_where<K: Key + Copy + Owned>(
   passes: pure fn(Ceiling<K>) -> Bool,
 ) -> List<Size> {
   claim result.all(at => at < ceilings.size)
+  claim result.all_distinct(at => at)
+  claim every at, ceiling in ceilings { result.has(at) == passes(ceiling) }
 
   var positions = List<Size>()
   for at, ceiling in ceilings {
+    invariant positions.all(done => done < at)
+
     if passes(ceiling) { positions.push(at) }
   }
 
@@ -203,6 +255,7 @@ fn Ceiling.height(self, key: K) -> Amount { @limit(key) else Int.max_value() }
 
 fn Ceiling.lowered(self, key: K, limit: Amount) -> Ceiling<K> {
   require limit < Int.max_value()
+  claim is_lowered(result, self, key, limit)
 
   var limits = copy @limits
   limits[key] = limit
@@ -211,6 +264,8 @@ fn Ceiling.lowered(self, key: K, limit: Amount) -> Ceiling<K> {
 
 // The same as `contains`, but quicker over many calls.
 inline fn Ceiling.contains_using(self, edit clues: Clues, other: Ceiling<K>) -> Bool {
+  claim result == @contains(other)
+
   clues.all(@limits, (key, limit) => other.limit(key) is some(lower) and lower <= limit)
 }
 
