@@ -9,8 +9,9 @@ import ./score { Score, more_units_score_more, most_points, points, points_add_u
 // a list called `later`, it has the most that the other jobs could use of each.
 pub data Draft<Picks: Owned> { picks: Picks, used: List<Total>, score: Score }
 
-// With this many drafts, it's quicker to compare them all than to sort them.
-const few = 32
+// Sorting doesn't pay with this many drafts, or if no resource splits them into more groups.
+const few_drafts = 32
+const few_groups = 4
 
 // Drops each draft that another one is as good as, whatever the other jobs take.
 pub fn worth_keeping<K: Key + Copy + Owned, P: Owned>(
@@ -23,15 +24,12 @@ pub fn worth_keeping<K: Key + Copy + Owned, P: Owned>(
   claim is_pruned(result, old drafts, scarce, later)
 
   spec given = drafts
-  axis = if drafts.size > few { most_varied(drafts, scarce, later) } else { none }
-  if axis is some(at) {
-    drafts.sort_by(draft => draft.used.get(at) else 0)
+  axis = axis_for(drafts, scarce, later) else return compare_all(drafts, scarce, later)
+  drafts.sort_by(draft => draft.used.get(axis) else 0)
 
-    // This drops nothing. A program that imports this package can't use the proof that sorting
-    // leaves the sizes alone, and needs them to show that it won't panic.
-    drafts.retain(draft => draft.used.size == scarce.size)
-  }
-
+  // This drops nothing. A program that imports this package can't use the proof that sorting leaves
+  // the sizes alone, and needs them to show that it won't panic.
+  drafts.retain(draft => draft.used.size == scarce.size)
   prove is_pruned(drafts, given, scarce, later) by {
     prove every draft in given { beats(draft, draft, scarce, later) } by {
       beats_itself(draft, scarce, later)
@@ -52,9 +50,32 @@ pub fn worth_keeping<K: Key + Copy + Owned, P: Owned>(
   drafts
 }
 
-// Returns the position of the resource that tells the most drafts apart. Amounts that the later
-// jobs couldn't notice count as one.
-fn most_varied<K: Key + Copy + Owned, P: Owned>(
+fn compare_all<K: Key + Copy + Owned, P: Owned>(
+  take drafts: List<Draft<P>>,
+  scarce: [Resource<K>],
+  later: [Total],
+) -> List<Draft<P>> {
+  require later.size == scarce.size, drafts.all(draft => draft.used.size == scarce.size)
+  claim result.all(draft => draft.used.size == scarce.size)
+  claim is_pruned(result, old drafts, scarce, later)
+
+  var kept = List<Draft<P>>()
+  for done, draft in take drafts {
+    invariant kept.all(listed => listed.used.size == scarce.size)
+    invariant is_pruned(kept, (old drafts)[..done], scarce, later)
+
+    if kept.any(other => other.stays_within(draft.score, draft, scarce, later)) { continue }
+    kept.retain(other => not draft.stays_within(other.score, other, scarce, later))
+    proof beats_itself(draft, scarce, later)
+    kept.push(draft)
+  }
+
+  kept
+}
+
+// Returns the position of the resource to sort by, if any. That's the one that splits the drafts
+// into the most groups, where amounts that the later jobs couldn't tell apart count as one.
+fn axis_for<K: Key + Copy + Owned, P: Owned>(
   drafts: [Draft<P>],
   scarce: [Resource<K>],
   later: [Total],
@@ -62,8 +83,9 @@ fn most_varied<K: Key + Copy + Owned, P: Owned>(
   require later.size == scarce.size, drafts.all(draft => draft.used.size == scarce.size)
   claim if result is some(at) { at < scarce.size }
 
+  if drafts.size <= few_drafts { return none }
   if scarce.size == 1 { return 0 }
-  var best: Size? = none, most = 0
+  var best: Size? = none, most = few_groups
   for at, resource in scarce {
     var seen = Set<i128>()
     for draft in drafts {
@@ -87,15 +109,16 @@ fn sweep<K: Key + Copy + Owned, P: Owned>(
   take drafts: List<Draft<P>>,
   scarce: [Resource<K>],
   later: [Total],
-  axis: Size?,
+  axis: Size,
 ) -> List<Draft<P>> {
   require later.size == scarce.size, drafts.all(draft => draft.used.size == scarce.size)
-  require if axis is some(at) { at < scarce.size }
+  require axis < scarce.size
   claim result.all(draft => draft.used.size == scarce.size)
   claim is_pruned(result, old drafts, scarce, later)
 
   // The positions of the kept drafts that are still worth comparing with.
   var kept = List<Draft<P>>(), rivals = List<Size>()
+  kept.reserve(drafts.size)
   for done, draft in take drafts {
     invariant rivals.all(at => at < kept.size)
     invariant kept.all(listed => listed.used.size == scarce.size)
@@ -118,21 +141,17 @@ fn Draft.replaces<Picks: Owned, K: Key + Copy + Owned>(
   other: Draft<Picks>,
   scarce: [Resource<K>],
   later: [Total],
-  axis: Size?,
+  axis: Size,
 ) -> Bool {
   require @used.size == other.used.size == later.size == scarce.size
-  require if axis is some(at) { at < scarce.size }
+  require axis < scarce.size
 
-  var bound = other.score
-  if axis is some(at) {
-    bound = bound.plus(handicap(scarce[at], other.used[at], @used[at], later[at]) else return true)
-  }
-
-  @stays_within(bound, other, scarce, later, ignored: axis)
+  extra = handicap(scarce[axis], other.used[axis], @used[axis], later[axis]) else return true
+  @stays_within(other.score.plus(extra), other, scarce, later, ignored: axis)
 }
 
 // Whether this draft's score is within the bound, even with its handicaps against the other.
-fn Draft.stays_within<Picks: Owned, K: Key + Copy + Owned>(
+inline fn Draft.stays_within<Picks: Owned, K: Key + Copy + Owned>(
   self,
   bound: Score,
   other: Draft<Picks>,

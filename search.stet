@@ -288,7 +288,8 @@ fn extend_all<K: Key + Copy + Owned>(
     }
 
     // Dropping drafts along the way keeps a job with many steps from using much more memory.
-    if i == steps.size - 1 or kept.size > 4 * settled {
+    // It takes longer with more scarce resources, so it's done less often.
+    if i == steps.size - 1 or kept.size / settled > 2 + scarce.size {
       spec before = kept
       kept = worth_keeping(kept, scarce, later)
       proof pruned_starts_still_cover(kept, before, resources, scarce, later)
