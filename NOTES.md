@@ -1,14 +1,7 @@
 # Notes
 
 ## Open questions
-1. **What should renaming do when two keys of a bundle end up with the same name?** The ticket doesn't
-   say. That happens with x to z and y to z, and with x to y where y has no entry. Their amounts are
-   added up, as `Bundle.of` does for a repeated key, so {x: 1, y: 2} with x to y gives {y: 3}. Keeping
-   just one of them would break rule 6. The other choice is to refuse, which would catch a slip in a
-   table, but would stop an inventory from having two names for one thing.
-2. **And if that sum is more than the largest Int?** The call fails with `too_large` and the new name.
-   A requirement fails as `then` does: only if one of the answer's minimum bundles is too large, and
-   even if its others fit.
+None.
 
 ## Rules that must always hold
 1. Having more of something never turns enough into too little.
@@ -41,6 +34,8 @@
 16. Holdings that meet a requirement still meet it once both have been renamed by the same table.
 17. A key that the table doesn't mention, as an old name or a new one, keeps its amount in a renamed
     bundle. An empty table changes nothing.
+18. Keys that come to share a name are added up. A sum that's too large fails with the new name, and
+    for a requirement only if it's in one of the answer's minimum bundles.
 
 ## Other rules
 - If several of its pairs have to be refused, `Bundle.of` reports the first.

@@ -76,6 +76,8 @@ A key with no entry keeps its name, and an entry for a key that isn't used does 
 
 **Keys that end up with the same name are added up.** So holdings that fell short may be enough afterward, and a requirement may list fewer bundles, since it keeps only the minimum ones. If a sum is more than the largest Int, the call fails with `AmountError.too_large` and the new name. A requirement fails only if that happens in one of the answer's minimum bundles.
 
+**Rename requirements before you combine them,** since adding up undoes sharing. With `sm` renamed to `small`, `both` of `{sm: 4}` and `{small: 3}` needs `{small: 4}` if each is renamed first, and `{small: 7}` if the combined requirement is renamed afterward.
+
 ## Plans
 `Plan.cheapest(jobs, holdings, offers)` says what to buy, and which bundle each job takes.
 

@@ -74,6 +74,14 @@ test "the free requirement stays free, and the impossible one stays impossible" 
   expect Need.impossible().renamed(names([("x", "y")])).is_impossible()
 }
 
+test "adding up undoes sharing, so it matters whether requirements are renamed first" {
+  new_names = names([("sm", "small")])
+  first = Need.at_least(one("sm", 4))
+  second = Need.at_least(one("small", 3))
+  expect first.renamed(new_names).both(second.renamed(new_names)) == Need.at_least(one("small", 4))
+  expect first.both(second).renamed(new_names) == Need.at_least(one("small", 7))
+}
+
 test "renamed holdings can be subtracted and planned with" {
   held = Stock.of([("sm", 1), ("lic", 1)]).renamed(names([("sm", "small"), ("lic", "license")]))
   expect job_a().remaining(held) == Need.any_of([one("small", 3), one("large", 1)])
