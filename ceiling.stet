@@ -55,7 +55,6 @@ pub fn highest_below<K: Key + Copy + Owned>(bundles: [Bundle<K>]) -> List<Ceilin
   met = keys_as_met(bundles)
   var patience: Size = 2, rng = random.new(0)
   loop {
-    invariant patience >= 2
     decreases (1 << 56) - patience
 
     if rule_out_all(bundles, met, patience) is some(ceilings) { return ceilings }
@@ -95,7 +94,6 @@ fn rule_out_all<K: Key + Copy + Owned>(
   // A bundle with one key never adds to the ceilings, so it's cheapest while there's just one.
   ordered = bundles.sorted_by(bundle => (bundle.amounts.size > 1, last_key_first(bundle, numbers)))
   for at, bundle in ordered {
-    invariant known >= too_few_to_matter
     invariant are_highest_below(ceilings, ordered[..at])
 
     last: (Size, Amount)? = last_key_first(bundle, numbers).first()

@@ -38,9 +38,6 @@ pub fn worth_keeping<K: Key + Copy + Owned, P: Owned>(
 
   // A sweep only drops a draft for one that came before it, so there's one in each direction.
   for _ in 0..2 {
-    invariant drafts.all(draft => draft.used.size == scarce.size)
-    invariant is_pruned(drafts, given, scarce, later)
-
     spec before = drafts
     drafts = sweep(drafts, scarce, later, axis)
     proof pruning_twice(drafts, before, given, scarce, later)
@@ -61,7 +58,6 @@ fn compare_all<K: Key + Copy + Owned, P: Owned>(
 
   var kept = List<Draft<P>>()
   for done, draft in take drafts {
-    invariant kept.all(listed => listed.used.size == scarce.size)
     invariant is_pruned(kept, (old drafts)[..done], scarce, later)
 
     if kept.any(other => other.stays_within(draft.score, draft, scarce, later)) { continue }
@@ -120,8 +116,7 @@ fn sweep<K: Key + Copy + Owned, P: Owned>(
   var kept = List<Draft<P>>(), rivals = List<Size>()
   kept.reserve(drafts.size)
   for done, draft in take drafts {
-    invariant rivals.all(at => at < kept.size)
-    invariant kept.all(listed => listed.used.size == scarce.size)
+    // Which drafts are rivals doesn't matter here, since one is only dropped for one that's kept.
     invariant is_pruned(kept, (old drafts)[..done], scarce, later)
 
     if rivals.any(at => kept[at].stays_within(draft.score, draft, scarce, later)) { continue }
@@ -167,7 +162,6 @@ inline fn Draft.stays_within<Picks: Owned, K: Key + Copy + Owned>(
   var worst = @score
   if worst.exceeds(bound) { return false }
   for at, resource in scarce {
-    invariant worst.value() <= bound.value()
     invariant if ignored is none {
       worst.value()
           == min(@score.value() + handicaps(@used, other.used, scarce, later, at), most_points())

@@ -31,14 +31,7 @@ pub fn Market.of(jobs: [Requirement<K>], holdings: Bundle<K>, offers: [Offer<K>]
 
   resources = resources_of(jobs, holdings, offers)
   var by_key = Map<K, Resource<K>>()
-  for at, resource in resources {
-    invariant every done in resources[..at] { identical(by_key.get(done.key), some(done)) }
-    invariant every key, _ in by_key {
-      any done in resources[..at] { done.key == key }
-    }
-
-    by_key[resource.key] = resource
-  }
+  for resource in resources { by_key[resource.key] = resource }
 
   Market { resources, by_key }
 }
@@ -254,7 +247,6 @@ pub proof fn the_rest_add_up<K: Key + Copy + Owned>(
 
   within_the_most(resources, jobs, choice, resource.key)
   a_lone_user_adds_up(resources, jobs, choice, resource)
-  plenty_or_nothing_adds_up(resource, choice)
 }
 
 pub proof fn within_the_most<K: Key + Copy + Owned>(

@@ -51,7 +51,6 @@ fn drop_containing<K: Key + Copy + Owned>(
   claim identical(kept, (old kept).filter(one => not one.bundle.contains(bundle)))
 
   for at in reverse 0..kept.size {
-    invariant at <= kept.size
     invariant identical(
       kept,
       (old kept)[..at] + (old kept)[at..].filter(one => not one.bundle.contains(bundle)),

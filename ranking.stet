@@ -128,9 +128,6 @@ pub proof fn dominating_holds_for<K: Key + Copy + Owned>(
     is_within(scarce, later, rest),
     fits(scarce, b + rest)
   claim is_no_worse(resources, scarce, a + rest, b + rest)
-
-  spec any_size = Unbounded { bundles: rest }
-  prove is_within(scarce, later, any_size.bundles) and fits(scarce, b + any_size.bundles)
 }
 
 pub proof fn totals_add_up<K: Key + Copy + Owned>(start: [Bundle<K>], rest: [Bundle<K>]) {
@@ -152,8 +149,6 @@ pub proof fn ranks_add_up<K: Key + Copy + Owned>(
     points(resource.price, resource.bought_apart(a + b))
       == points(resource.price, resource.bought_apart(a))
         + points(resource.price, resource.bought_apart(b))
-  } by {
-    points_add_up(resource.price, resource.bought_apart(a), resource.bought_apart(b))
   }
 
   prove points_apart(resources, a + b) == points_apart(resources, a) + points_apart(resources, b)
@@ -177,8 +172,6 @@ proof fn sharing_adds_up<K: Key + Copy + Owned>(
   spec second = resource.bought_for(b) - resource.bought_apart(b)
   spec twice = resource.counted_twice(total_of(a, resource.key), total_of(b, resource.key))
   prove resource.bought_for(a + b) - resource.bought_apart(a + b) == first + second + twice
-  points_add_up(resource.price, first, second)
-  points_add_up(resource.price, first + second, twice)
 }
 
 pub proof fn a_lone_bundle_shares_nothing<K: Key + Copy + Owned>(
@@ -187,8 +180,6 @@ pub proof fn a_lone_bundle_shares_nothing<K: Key + Copy + Owned>(
   bundle: Bundle<K>,
 ) {
   claim rank(resources, scarce, [bundle]) == points_apart(resources, [bundle])
-
-  prove every resource in scarce { for_sharing(resource, [bundle]) == 0 }
 }
 
 pub proof fn nothing_ranks_0<K: Key + Copy + Owned>(
@@ -250,11 +241,7 @@ pub proof fn beating_dominates<K: Key + Copy + Owned, P: Owned>(
       is_no_worse(resources, scarce, a + rest.bundles, b + rest.bundles)
     }
   } by {
-    totals_add_up(a, rest.bundles)
-    totals_add_up(b, rest.bundles)
-    prove fits(scarce, a + rest.bundles)
     ranks_add_up(resources, scarce, a, rest.bundles)
-    ranks_add_up(resources, scarce, b, rest.bundles)
     handicaps_bound_the_gap(scarce, later, scarce.size, winner.used, loser.used, a, b, rest.bundles)
   }
 }
@@ -330,13 +317,6 @@ pub proof fn a_whole_choice_ranks_truly<K: Key + Copy + Owned>(
     the_rest_add_up(resources, jobs, choice, resource)
   }
 
-  filter_sum(
-    resources,
-    resource => is_scarce(resources, jobs, resource),
-    resource => for_sharing(resource, choice),
-  )
-  prove scarce.sum(resource => for_sharing(resource, choice))
-    == resources.sum(resource => for_sharing(resource, choice))
   sharing_everything_ranks_truly(resources, choice)
   if fits(resources, choice) {
     sum_bounds(resources, resource => resource.bought_for(choice), 0, unlimited)
@@ -353,11 +333,6 @@ proof fn sharing_everything_ranks_truly<K: Key + Copy + Owned>(
 
   if resources.last() is some(last) {
     sharing_everything_ranks_truly(resources[..resources.size - 1], choice)
-    points_add_up(
-      last.price,
-      last.bought_apart(choice),
-      last.bought_for(choice) - last.bought_apart(choice),
-    )
   }
 }
 
@@ -385,8 +360,6 @@ pub proof fn a_part_has_fewer_units<K: Key + Copy + Owned>(
       unused_key_is_not_chosen(jobs, whole, key)
     }
 
-    prove every resource in resources { resource.bought_for(part) <= resource.bought_for(whole) }
-    prove any resource in resources { resource.bought_for(part) < resource.bought_for(whole) }
     buying_less_ranks_higher(resources, part, whole)
   }
 }

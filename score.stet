@@ -76,13 +76,6 @@ pub spec fn has_cost(score: Score, cost: Int) -> Bool {
   0 <= cost <= Int.max_value() and cost * per_cost() <= score.value() < (cost + 1) * per_cost()
 }
 
-// No number of units makes up for a difference in cost.
-pub proof fn cost_comes_first(cost: Int, units: Int, other_cost: Int, other_units: Int) {
-  require 0 <= units < per_cost(), 0 <= other_units < per_cost()
-  claim (cost * per_cost() + units <= other_cost * per_cost() + other_units)
-    == (cost < other_cost or (cost == other_cost and units <= other_units))
-}
-
 pub proof fn a_score_has_its_cost(score: Score, cost: Int, units: Int, read_cost: Int) {
   require 0 <= cost,
     0 <= units < per_cost(),

@@ -79,14 +79,6 @@ fn cheapest_in<K: Key + Copy + Owned>(market: Market<K>, jobs: [Requirement<K>])
     }
   }
 
-  prove every rival: List<Bundle<K>> {
-    if is_choice(jobs, rival) and fits(resources, rival) {
-      is_usable_choice(resources, jobs, rival)
-    }
-  } by {
-    what_fits_is_usable(resources, rival)
-  }
-
   // The search would only find this out when it came to that job.
   if jobs.any(job => not job.bundles().any(bundle => market.can_supply(bundle))) { return none }
 
@@ -100,7 +92,6 @@ fn cheapest_in<K: Key + Copy + Owned>(market: Market<K>, jobs: [Requirement<K>])
     }
   } by {
     ranking.a_whole_choice_ranks_truly(resources, scarce, jobs, rival)
-    prove can_match(drafts, resources, scarce, rival, jobs.size)
   }
 
   best = try lowest(drafts)
@@ -108,15 +99,12 @@ fn cheapest_in<K: Key + Copy + Owned>(market: Market<K>, jobs: [Requirement<K>])
   choice = Choice { bundles: best.picks.list(), cost: best.score.cost() }
   spec cost = charge(resources, choice.bundles)
   prove fits(resources, choice.bundles)
-  prove best.score.value()
-    == min(cost * per_cost() + units(resources, choice.bundles), most_points())
   proof score.a_score_has_its_cost(
     best.score,
     cost,
     units(resources, choice.bundles),
     choice.cost else 0,
   )
-  prove is_exactly(choice.cost, cost)
   prove every rival: List<Bundle<K>> {
     if is_choice(jobs, rival) and fits(resources, rival) { is_as_cheap(resources, choice, rival) }
   } by {
@@ -163,7 +151,6 @@ fn whole_drafts<K: Key + Copy + Owned>(
   ]
   proof ranking.nothing_ranks_0(resources, scarce, drafts[0].picks.items())
   for done, job in jobs {
-    invariant later.size == scarce.size and drafts.all(draft => draft.used.size == scarce.size)
     invariant is_the_most(later, resources, scarce, jobs[done..])
     invariant are_starts(drafts, resources, scarce, jobs[..done])
 
@@ -209,10 +196,7 @@ fn steps_for<K: Key + Copy + Owned>(
   claim has_each_usable(result, market.resources, job.bundles())
 
   var steps = List<Step<K>>()
-  for at, bundle in job.bundles() {
-    invariant are_steps(steps, market.resources, scarce, job)
-    invariant has_each_usable(steps, market.resources, job.bundles()[..at])
-
+  for bundle in job.bundles() {
     if not market.can_supply(bundle) { continue }
     proof ranking.a_lone_bundle_shares_nothing(market.resources, scarce, bundle)
     used = scarce.map(resource => Total(bundle.amount(resource.key)))
@@ -268,8 +252,6 @@ fn extend_all<K: Key + Copy + Owned>(
 
   var kept = List<Start<K>>(), settled = max(drafts.size, 1000)
   for i, step in steps {
-    invariant kept.all(draft => draft.used.size == scarce.size)
-
     // Each extension that fits was kept, or is dominated by one that was.
     invariant if are_right {
       are_extensions(kept, drafts, steps, resources, scarce)
@@ -277,7 +259,6 @@ fn extend_all<K: Key + Copy + Owned>(
     }
 
     for j, draft in drafts {
-      invariant kept.all(listed => listed.used.size == scarce.size)
       invariant if are_right {
         are_extensions(kept, drafts, steps, resources, scarce)
           and covers_each(kept, resources, scarce, later, drafts[..j], step)

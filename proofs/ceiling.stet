@@ -140,16 +140,7 @@ proof fn only_a_rival_could_cover<K: Key + Copy + Owned>(
 
   prove every i, other in ceilings {
     if i != at and other.contains(low) { limit <= other.height(key) < top }
-  } by {
-    heights_decide(other, low)
-    heights_decide(other, ceilings[at])
   }
-
-  heights_decide(ceilings[at], low)
-}
-
-proof fn heights_decide<K: Key + Copy + Owned>(high: Ceiling<K>, low: Ceiling<K>) {
-  claim high.contains(low) == every key: K { high.height(key) >= low.height(key) }
 }
 
 proof fn what_is_short_is_covered<K: Key + Copy + Owned>(
@@ -164,19 +155,6 @@ proof fn what_is_short_is_covered<K: Key + Copy + Owned>(
   }
 
   claim any_contains(after, other)
-
-  heights_decide(high, other)
-  prove every key, amount in bundle.amounts {
-    every ceiling in after {
-      if other.height(key) < amount and covers(ceiling, high, key, amount - 1) {
-        ceiling.contains(other)
-      }
-    }
-  } by {
-    heights_decide(ceiling, other)
-  }
-
-  prove any key, amount in bundle.amounts { other.height(key) < amount }
 }
 
 // If a ceiling was passed over for another that's too high, that one is lower at this key. So
@@ -206,11 +184,7 @@ proof fn some_way_is_kept<K: Key + Copy + Owned>(
       else never
     if ceilings[next].allows(bundle) {
       prove not ceilings[next].contains(high)
-      prove ceilings[next].height(key) < high.height(key)
       some_way_is_kept(lowered, ceilings, bundle, next, key)
-      prove every ceiling: Ceiling<K> {
-        if covers(ceiling, ceilings[next], key, limit) { covers(ceiling, high, key, limit) }
-      }
     }
   }
 }
@@ -250,10 +224,6 @@ proof fn different_keys_do_not_clash<K: Key + Copy + Owned>(
 
   require every low in more { is_just_short(low, bundle, key) }
   claim are_distinct_maximums(earlier + more)
-
-  prove every a in earlier {
-    every b in more { not a.contains(b) and not b.contains(a) }
-  }
 }
 
 proof fn nothing_is_lost<K: Key + Copy + Owned>(

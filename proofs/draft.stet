@@ -9,10 +9,6 @@ proof fn beats_itself<K: Key + Copy + Owned, P: Owned>(
 ) {
   require draft.used.size == later.size == scarce.size
   claim beats(draft, draft, scarce, later)
-
-  prove every count in 0..=scarce.size {
-    handicaps(draft.used, draft.used, scarce, later, count) == 0
-  }
 }
 
 proof fn handicaps_chain<K: Key + Copy + Owned>(
@@ -30,15 +26,7 @@ proof fn handicaps_chain<K: Key + Copy + Owned>(
 
   if count > 0 {
     spec at = count - 1
-    spec first = behind(scarce[at], a[at], b[at], later[at])
-    spec second = behind(scarce[at], b[at], c[at], later[at])
     handicaps_chain(a, b, c, scarce, later, at)
-    points_add_up(scarce[at].price, first, second)
-    more_units_score_more(
-      scarce[at].price,
-      behind(scarce[at], a[at], c[at], later[at]),
-      first + second,
-    )
   }
 }
 

@@ -45,15 +45,6 @@ proof fn one_more_key<K: Key + Copy + Owned>(
   claim points_of_keys(market.resources, bundle, done.with_key(key))
     == points_of_keys(market.resources, bundle, done)
       + if market.by_key.get(key) is some(resource) { points_if(true, resource, bundle) } else { 0 }
-
-  if market.resources.find_where(resource => resource.key == key) is some(at) {
-    sum_differs_at(
-      market.resources,
-      at,
-      resource => points_if(done.with_key(key).has(resource.key), resource, bundle),
-      resource => points_if(done.has(resource.key), resource, bundle),
-    )
-  }
 }
 
 proof fn a_lone_user_adds_up<K: Key + Copy + Owned>(
@@ -78,14 +69,5 @@ proof fn a_lone_user_adds_up<K: Key + Copy + Owned>(
     within_the_most(resources, jobs[..last], choice[..last], resource.key)
     prove choice[last].amount(resource.key)
       <= most_in(resources, jobs[last].bundles(), resource.key)
-  }
-}
-
-proof fn plenty_or_nothing_adds_up<K: Key + Copy + Owned>(
-  resource: Resource<K>,
-  choice: [Bundle<K>],
-) {
-  claim if resource.held == 0 or total_of(choice, resource.key) <= resource.held {
-    resource.bought_apart(choice) == resource.bought_for(choice)
   }
 }

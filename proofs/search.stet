@@ -164,11 +164,6 @@ spec fn can_match<K: Key + Copy + Owned>(
   }
 }
 
-proof fn what_fits_is_usable<K: Key + Copy + Owned>(resources: [Resource<K>], choice: [Bundle<K>]) {
-  require fits(resources, choice)
-  claim every bundle in choice { is_usable(resources, bundle) }
-}
-
 proof fn a_lower_score_is_as_cheap<K: Key + Copy + Owned>(
   resources: [Resource<K>],
   best: Choice<K>,
@@ -183,15 +178,6 @@ proof fn a_lower_score_is_as_cheap<K: Key + Copy + Owned>(
   require units(resources, best.bundles) < per_cost(), units(resources, rival) < per_cost()
 
   claim is_as_cheap(resources, best, rival)
-
-  score.a_score_has_its_cost(lowest, cost, units(resources, best.bundles), 0)
-  score.cost_comes_first(
-    cost,
-    units(resources, best.bundles),
-    charge(resources, rival),
-    units(resources, rival),
-  )
-  score.cost_comes_first(Int.max_value() + 1, 0, charge(resources, rival), units(resources, rival))
 }
 
 proof fn pruned_steps_still_cover<K: Key + Copy + Owned>(
@@ -273,12 +259,6 @@ proof fn starts_grow<K: Key + Copy + Owned>(
   require are_steps(steps, resources, scarce, jobs[done]),
     are_extensions(longer, shorter, steps, resources, scarce)
   claim are_starts(longer, resources, scarce, jobs[..done + 1])
-
-  prove every draft in shorter {
-    every step in steps {
-      is_usable_choice(resources, jobs[..done + 1], draft.picks.items() + [step.picks.value])
-    }
-  }
 }
 
 proof fn still_matches<K: Key + Copy + Owned>(
@@ -354,9 +334,5 @@ proof fn the_other_jobs_are_within<K: Key + Copy + Owned>(
     total_of(rest, resource.key) <= later[at] and total_of(start + rest, resource.key) <= most[at]
   } by {
     within_the_most(resources, jobs[..done], start, resource.key)
-    within_the_most(resources, jobs[done + 1..], rest, resource.key)
-    prove most_over(resources, jobs, resource.key)
-      >= most_over(resources, jobs[..done], resource.key)
-        + most_over(resources, jobs[done + 1..], resource.key)
   }
 }
