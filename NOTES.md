@@ -36,6 +36,9 @@ None.
     bundle. An empty table changes nothing.
 18. Keys that come to share a name are added up. A sum that's too large fails with the new name, and
     for a requirement only if it's in one of the answer's minimum bundles.
+19. Planning is slow only if the jobs compete for several scarce things, or for one in amounts that
+    make very many totals. A bundle that needs more than is held and for sale makes nothing scarce.
+20. Combining or comparing requirements takes about as long wherever their common keys come.
 
 ## Other rules
 - If several of its pairs have to be refused, `Bundle.of` reports the first.

@@ -129,28 +129,37 @@ The jobs' total need may pass the largest Int, and so may the cost of a bundle t
 ## Size
 `both` and `then` can list a bundle for every pair, so 12 independent choices between two things make 4,096 bundles. The ceilings can multiply in the same way. There's no limit on that, so bound the requirements that you take from strangers.
 
-Each new bundle or ceiling is compared with those kept so far, so making a list of a thousand takes some 20 ms, and one of ten thousand takes a second or two. A small answer doesn't always mean a quick call:
-- `both` and `then` try every pair, so two lists of a thousand take seconds at least. They also keep a pair's bundle until a smaller one turns up. If the bundles that make the others needless come last, two lists of 200 can take ten seconds, and two of 400 take minutes.
-- `largest_insufficient` may hold more ceilings along the way than it returns. If each bundle has only a few keys, that can't grow exponentially, whatever their order. For bundles with many keys there's no such promise.
+The times here were measured in an optimized build, for the call alone.
 
-Renaming a bundle takes time for each of its keys, however long the table is: some 20 ms for 100,000 Text keys. Renaming a requirement also makes a new list, as above.
+Each new bundle is compared with those kept so far, so making a list of a thousand takes some 20 ms, and one of ten thousand takes a second or two. Keys that the bundles have in common add little to that, wherever they come, but each bundle holds its own copy of them. With a base of 200 keys, those 4,096 bundles take about a second to build, and half a second to compare with `==`. With 1,000 keys, building them takes two or three seconds. A small answer doesn't always mean a quick call:
+- `both` and `then` try every pair, so two lists of a thousand take seconds at least. They also keep a pair's bundle until a smaller one turns up. If the bundles that make the others needless come last, two lists of 200 can take over ten seconds, and two of 400 take minutes.
+- `largest_insufficient` goes through the ceilings so far for each bundle, and may compare them with each other. With a few keys in each bundle, 50 bundles with 500 ceilings take some 10 ms in any order, and 2,000 such bundles can take a second. It may hold more ceilings along the way than it returns, but for such bundles that can't grow exponentially. For bundles with many keys there's no such promise.
 
-`Plan.cheapest` takes the jobs in order, keeps each partial plan that could still turn out best, and compares each new one with those. So it's slow when **the jobs compete for several scarce things**: holdings, or limits on what's for sale, that are enough for many of the jobs but not for all. That can take exponential time and memory, and there's no limit on it. Holdings and limits that the jobs couldn't use up add nothing, and nor do keys that no job uses. Otherwise the time grows with the number of jobs times the number of keys.
+`plus`, `union` and `without` each make a new bundle, so they take time for all its keys. Add up many lines with one `Bundle.of`, since a `plus` for each of 100,000 keys takes a minute or more. Renaming a bundle takes time for each of its keys, however long the table is: some 20 ms for 100,000 Text keys. Renaming a requirement also makes a new list, as above.
 
-These were measured in an optimized build. In the first rows, job i is `{small: 2 + i % 7}` or `{large: 1 + i % 3, license: 1 + i % 2}` or `{gpu: 1 + i % 2, ram: 1 + i % 9}`, at prices of 10, 25, 20, 30 and 3. H is `{small: 20, large: 6, license: 4, gpu: 4, ram: 16}`.
+`Plan.cheapest` first sets aside each bundle that needs more than is held and for sale. If that leaves some job with none, the answer is `none` at once. The time then depends on how many keys are **scarce**. A key is scarce if two or more jobs could use it, and together they could use more than is held and for sale, or some is held and they could use more than that. It counts even if a cheapest plan uses none of it.
+- **With nothing scarce,** the time grows with the size of the input: the keys of all the bundles, and the offers.
+- **With one scarce key,** it keeps a partial plan for each total of that key that could still turn out best. The time grows with the number of those totals times the number of bundles, at about 0.1 s for each million, though a job's bundles count as one if they use the same amount of it. So it's slow if **the amounts are so large and varied that they make millions of different totals**, or if hundreds of jobs make hundreds of thousands.
+- **If the jobs compete for several scarce keys,** it can take exponential time and memory, and there's no limit on that. The prices and the order of the jobs matter too. It helps to list first the jobs that have no choice, and to keep together those that want the same keys. Each scarce key also adds a little time for every bundle.
+
+In the first rows, job i is `{small: 2 + i % 7}` or `{large: 1 + i % 3, license: 1 + i % 2}` or `{gpu: 1 + i % 2, ram: 1 + i % 9}`, at the usual prices of 10, 25, 20, 30 and 3. H is `{small: 20, large: 6, license: 4, gpu: 4, ram: 16}`.
 
 | Jobs | Holdings | For sale | Time |
 |-|-|-|-|
 | 1,000 | Nothing | Any amount | 1 ms |
-| 30, or 1,000 | H | Any amount | 4 ms |
-| 1,000,000 | H | Any amount | 1.2 s |
-| 1,000 | 2, 3 or 4 times H | Any amount | 0.4 s, 7 s or 83 s |
-| 30 | 3 times H | Any amount | 4 s |
-| 30 | H | 20 small, 20 ram and 10 of the others | 0.8 s |
-| 1,000 | Nothing | 500 small, and any amount of the others | 1.2 s |
-| 20, 30 or 40 | 2, 3 or 4 times H | Nothing | 50 ms, 0.8 s or 8 s |
-| 1,000 or 3,000, each with two keys of its own | Nothing | Any amount | 50 ms or 0.5 s |
-| 12, 14 or 16, where job i is `{a: 2^i}` or `{b: 2^i}` | Half the total, of each | Nothing | 8 ms, 0.1 s or 2 s |
+| 30, or 1,000 | H | Any amount | 3 ms |
+| 1,000,000 | H | Any amount | 1.4 s |
+| 1,000 | 2, 3 or 4 times H | Any amount | 0.1 s, 2 s or 20 s |
+| 30 | 3 times H | Any amount | 1 s |
+| 30 | H | 20 small, 20 ram and 10 of the others | 0.3 s |
+| 1,000 | Nothing | 500 small, and any amount of the others | 0.1 s |
+| 1,000, 3,000 or 10,000 | 2.5 small for each job | Any amount | 0.15 s, 2 s or 35 s |
+| 20, 30 or 40 | 2, 3 or 4 times H | Nothing | 20 ms, 0.2 s or 1 s |
+| 1,000 or 3,000, each with two keys of its own | Nothing | Any amount | 1 ms or 3 ms |
+| 1,000, each with 1,000 bundles of one key | Nothing | Any amount | 0.2 s |
+| 30, 60 or 100 files of up to 10,000, each for a disk or the cloud | Half the total, of disk | Any amount of cloud | 0.15 s, 1 s or 5 s |
+| 12, 14 or 16, where job i is `{a: 2^i}` or `{b: 2^i}` | Half the total, of each | Nothing | 1 ms, 3 ms or 15 ms |
+| 16, which can each take any one of 16 machines | The 16 machines | Nothing | 25 s |
 
 If the plan that it finds would buy too much of something, it searches again for one that doesn't, and then at most once more for each such key.
 
@@ -192,9 +201,12 @@ If the plan that it finds would buy too much of something, it searches again for
 
 ## What's only tested
 - What's printed, for bundles, requirements, ceilings, plans and errors.
-- That a program with `must not panic` can use the package. Such a program has to prove that for itself, and it's tried with every call, for Text and record keys.
+- That a program with `must not panic` can use the package. Such a program has to prove that for itself, and it's tried with every call, for Text, record, byte and list keys.
 - Other key types. Variant keys are compared with two models: one tries all the holdings in a small world, and the other follows chains of operations with amounts up to the largest Int. Int keys are tried on thousands of bundles, and records, tuples, optionals and lists on one small job.
 - Plans with variant keys, against a model that tries every choice of bundles, with amounts and prices up to the largest Int.
 - That the same call gives the same plan, which reason is given for an offer with several faults, and that `amount_too_large` names a key that's too large in every cheapest plan, if there is one.
-- That the 30 jobs with H, and the 1,000 with nothing, each take under a second, and so does renaming 100,000 keys. The other times were measured by hand.
-- How long `largest_insufficient` takes, on hundreds of bundles of two or three keys in random orders.
+- That the 30 jobs with H, and the 1,000 with nothing, each take under a second, and so does renaming 100,000 keys.
+- That plans take under 3 s with many bundles and nothing scarce, and with one scarce key that makes tens of thousands of totals, and under a second with big jobs that can't be supplied. That thousands of bundles with 200 keys in common take under 5 s in each call that compares them. Each is tried on set cases and on drawn ones.
+- How long `largest_insufficient` takes on up to hundreds of bundles of two to four keys, in random orders and in orders that were built to be hard.
+
+The other times were measured by hand.
