@@ -201,7 +201,7 @@ If the plan that it finds would buy too much of something, it searches again for
 
 ## What's only tested
 - What's printed, for bundles, requirements, ceilings, plans and errors.
-- That a program with `must not panic` can use the package. Such a program has to prove that for itself, and it's tried with every call, for Text, record, byte and list keys.
+- That a program with `must not panic` can use the package. Such a program has to prove that for itself, and it's tried with every call, for Text and record keys. slow/importer.sh adds byte and list keys.
 - Other key types. Variant keys are compared with two models: one tries all the holdings in a small world, and the other follows chains of operations with amounts up to the largest Int. Int keys are tried on thousands of bundles, and records, tuples, optionals and lists on one small job.
 - Plans with variant keys, against a model that tries every choice of bundles, with amounts and prices up to the largest Int.
 - That the same call gives the same plan, which reason is given for an offer with several faults, and that `amount_too_large` names a key that's too large in every cheapest plan, if there is one.

@@ -50,14 +50,9 @@ fn main() {
 
   parts = named.map(((name, size)) => (Part { name, size }, size))
   print_everything(Part { name: "disk", size: 1 }, parts) catch e { Console.print("{e}") }
-
-  // The proofs that an importer needs are found anew for each type, and are hardest for these.
-  bytes = named.map(((name, size)) => (u8.wrap(name.size), size))
-  print_everything(u8(1), bytes) catch e { Console.print("{e}") }
-
-  lists: List<(List<Int>, Int)> = named.map(((name, size)) => ([name.size], size))
-  print_everything<List<Int>>([1], lists) catch e { Console.print("{e}") }
-}
 END
+
+# slow/importer.sh adds calls with more key types here.
+printf '%s\n}\n' "${MORE_CALLS:-}" >> src/main.stet
 
 stet prove
