@@ -14,37 +14,37 @@ None.
 5. Holdings fall short exactly when they fit under one of the largest insufficient holdings, and none
    of those could be any larger.
 6. An amount is never negative, and is never silently wrapped, capped or dropped.
-7. An error gives the true reason, and names a key that's at fault. For `then` and for a renamed
-   requirement, that's a key that's too large in one of the answer's minimum bundles. For a plan, it's
-   the key of the first offer that's refused, or one that a cheapest plan would buy too much of.
-8. Where each bundle has a few keys and there are few ceilings, they're found quickly, whatever order
-   the bundles were stated in.
-9. No call panics, and a program with `must not panic` can make every one of them.
-10. A plan gives each job one of its minimum bundles, and counts nothing twice and loses nothing: for
-    every key, the holdings plus the purchase equal the jobs' bundles plus what's left.
-11. A plan buys only what's for sale, no such plan is cheaper, and "no plan" means that there is none.
-12. A plan buys nothing needless, even at a price of 0. So its purchase is one of the minimum bundles
-    still missing when the jobs are combined by `then` and the holdings are subtracted, wherever that
-    can be worked out.
-13. With valid offers, planning fails only if the least cost is too large, or else if every cheapest
-    plan would buy too much of something.
-14. The same call always gives the same plan.
-15. Renaming moves each amount to its key's new name, just once, whatever the order of the table's
-    entries. A renamed requirement lists the minimum ones of its renamed bundles.
-16. Holdings that meet a requirement still meet it once both have been renamed by the same table.
-17. A key that the table doesn't mention, as an old name or a new one, keeps its amount in a renamed
-    bundle. An empty table changes nothing.
-18. Keys that come to share a name are added up. A sum that's too large fails with the new name, and
-    for a requirement only if it's in one of the answer's minimum bundles.
-19. Planning is slow only if the jobs compete for several scarce things, or for one in amounts that
+7. Renaming moves each amount to its key's new name just once, whatever the order of the table's
+   entries, and adds up the amounts that come to share a name. A key with no entry is its own new
+   name, and a requirement lists the minimum ones of its renamed bundles. So holdings that meet a
+   requirement still meet it once both have been renamed by the same table.
+8. A plan gives each job one of its minimum bundles, and counts nothing twice and loses nothing: for
+   every key, the holdings plus the purchase equal the jobs' bundles plus what's left.
+9. A plan buys only what's for sale, no such plan is cheaper, and "no plan" means that there is none.
+   It buys nothing needless, even at a price of 0. So its purchase is one of the minimum bundles
+   still missing when the jobs are combined by `then` and the holdings are subtracted, wherever that
+   can be worked out.
+10. The same call always gives the same plan.
+11. A call fails only for bad input, or because its answer is too large. The error gives the true
+    reason, and names a key that's at fault.
+    - For bad offers, that's the key of the first one that's refused.
+    - A sum that's too large is named by its key, which after renaming is the new name. For a
+      requirement, only the answer's minimum bundles count.
+    - A plan is too large if the least cost is, or else if every cheapest plan would buy too much of
+      something. The key is then one that a cheapest plan would buy too much of.
+12. No call panics, and a program with `must not panic` can make every one of them.
+13. The order of keys and bundles doesn't make a quick call slow in these cases.
+    - Combining or comparing requirements takes about as long wherever their common keys come.
+    - Where each bundle has a few keys and there are few ceilings, they're found quickly, whatever
+      order the bundles were stated in.
+14. Planning is slow only if the jobs compete for several scarce things, or for one in amounts that
     make very many totals. A bundle that needs more than is held and for sale makes nothing scarce.
-20. Combining or comparing requirements takes about as long wherever their common keys come.
 
 ## Other rules
 - If several of its pairs have to be refused, `Bundle.of` reports the first.
 - If several keys are too large, `plus`, `then` and `renamed` may name any one of them.
 - If one offer has several faults, a negative price is reported first, then a negative limit, and then
-  that it's a second offer. Offers are checked even if there are no jobs, or no plan.
+  that it's a second offer.
 - If every cheapest plan would buy too much of the same key, the error names such a key. If they have
   none in common, it names a key from one of them.
 - Which of several tied plans is given may depend on the order of the jobs, their bundles, their keys
