@@ -1,23 +1,18 @@
-type Stock = Bundle<Text>
-type Need = Requirement<Text>
+import ./test/helpers/samples { Need, Stock, job_a, licensed_large, one }
 
-fn small(count: Int) -> Stock { Stock.of([("small", count)]) }
-fn licensed_large() -> Stock { Stock.of([("large", 1), ("license", 1)]) }
-
-// The job in SPEC.md.
-fn job() -> Need { Need.any_of([small(4), licensed_large()]) }
+fn small(count: Int) -> Stock { one("small", count) }
 
 test "any one whole bundle is enough, and parts of several aren't" {
-  expect job().is_met_by(small(4)) and job().is_met_by(small(5))
-  expect job().is_met_by(licensed_large())
-  expect not job().is_met_by(Stock.of([("small", 3), ("large", 9)]))
-  expect not job().is_met_by(Stock.empty())
+  expect job_a().is_met_by(small(4)) and job_a().is_met_by(small(5))
+  expect job_a().is_met_by(licensed_large())
+  expect not job_a().is_met_by(Stock.of([("small", 3), ("large", 9)]))
+  expect not job_a().is_met_by(Stock.empty())
 }
 
 test "only the minimum bundles are listed" {
   need = Need.any_of([small(6), licensed_large(), small(4), small(5), small(4)])
   expect need.bundles() == [licensed_large(), small(4)]
-  expect need == job()
+  expect need == job_a()
   expect need != Need.any_of([small(5), licensed_large()])
 }
 
@@ -26,37 +21,37 @@ test "no bundles is impossible, and an empty bundle is free" {
   expect Need.any_of([small(4), small(0)]) == Need.free()
   expect Need.impossible().is_impossible() and not Need.impossible().is_free()
   expect Need.free().is_free() and not Need.free().is_impossible()
-  expect not job().is_free() and not job().is_impossible()
+  expect not job_a().is_free() and not job_a().is_impossible()
 }
 
 test "a stricter requirement implies a looser one" {
-  expect Need.at_least(small(5)).implies(job())
-  expect not job().implies(Need.at_least(small(4)))
-  expect Need.impossible().implies(job()) and job().implies(Need.free())
+  expect Need.at_least(small(5)).implies(job_a())
+  expect not job_a().implies(Need.at_least(small(4)))
+  expect Need.impossible().implies(job_a()) and job_a().implies(Need.free())
 }
 
 test "requirements print" {
-  expect "{job()}" == `{small: 4} or {large: 1, license: 1}`
+  expect "{job_a()}" == `{small: 4} or {large: 1, license: 1}`
   expect "{Need.free()}" == `{}`
   expect "{Need.impossible()}" == "impossible"
 }
 
 test "either keeps the minimum bundles of the two" {
-  expect job().either(Need.at_least(small(3))) == Need.any_of([small(3), licensed_large()])
-  expect job().either(Need.impossible()) == job()
-  expect job().either(Need.free()) == Need.free()
+  expect job_a().either(Need.at_least(small(3))) == Need.any_of([small(3), licensed_large()])
+  expect job_a().either(Need.impossible()) == job_a()
+  expect job_a().either(Need.free()) == Need.free()
 }
 
 test "both lets one resource count toward each requirement" {
   mixed = Stock.of([("small", 3), ("large", 1), ("license", 1)])
-  expect job().both(Need.at_least(small(3))) == Need.any_of([small(4), mixed])
-  expect job().both(job()) == job()
-  expect job().both(Need.free()) == job()
-  expect job().both(Need.impossible()) == Need.impossible()
+  expect job_a().both(Need.at_least(small(3))) == Need.any_of([small(4), mixed])
+  expect job_a().both(job_a()) == job_a()
+  expect job_a().both(Need.free()) == job_a()
+  expect job_a().both(Need.impossible()) == Need.impossible()
 }
 
 test "what's on hand counts toward every alternative" {
-  missing = job().remaining(Stock.of([("small", 3), ("license", 5), ("desk", 1)]))
+  missing = job_a().remaining(Stock.of([("small", 3), ("license", 5), ("desk", 1)]))
   expect missing == Need.any_of([small(1), Stock.of([("large", 1)])])
 }
 
@@ -67,23 +62,23 @@ test "an alternative is dropped once another needs only a part of it" {
 }
 
 test "nothing remains once there's enough, and the impossible stays so" {
-  expect job().remaining(small(Int.max_value())) == Need.free()
-  expect job().remaining(Stock.empty()) == job()
+  expect job_a().remaining(small(Int.max_value())) == Need.free()
+  expect job_a().remaining(Stock.empty()) == job_a()
   expect Need.impossible().remaining(small(9)) == Need.impossible()
 }
 
 test "then gives each requirement its own resources" {
   one_each = Stock.of([("small", 4), ("large", 1), ("license", 1)])
   two_large = Stock.of([("large", 2), ("license", 2)])
-  expect job().then(job()) == Need.any_of([small(8), one_each, two_large])
-  expect job().then(Need.free()) == job()
-  expect job().then(Need.impossible()) == Need.impossible()
+  expect job_a().then(job_a()) == Need.any_of([small(8), one_each, two_large])
+  expect job_a().then(Need.free()) == job_a()
+  expect job_a().then(Need.impossible()) == Need.impossible()
 }
 
 test "then fails if a minimum bundle is too large, even when others fit" {
   almost = Need.at_least(small(Int.max_value() - 4))
-  expect almost.then(job()).bundles().has(small(Int.max_value()))
-  expect Need.at_least(small(Int.max_value() - 3)).then(job()) fails :too_large("small")
+  expect almost.then(job_a()).bundles().has(small(Int.max_value()))
+  expect Need.at_least(small(Int.max_value() - 3)).then(job_a()) fails :too_large("small")
 }
 
 test "a sum that's too large doesn't matter if it isn't a minimum" {
@@ -115,7 +110,7 @@ test "then names a key that's too large in a minimum bundle, and not just in som
 }
 
 test "the largest insufficient holdings are one short of every bundle" {
-  ceilings = job().largest_insufficient()
+  ceilings = job_a().largest_insufficient()
   expect ceilings.map(listed => "{listed}").sorted()
     == [`at most {small: 3, large: 0}`, `at most {small: 3, license: 0}`]
 

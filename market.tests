@@ -1,8 +1,4 @@
-type Stock = Bundle<Text>
-type Need = Requirement<Text>
-
-fn one(key: Text, amount: Int) -> Stock { Stock.of([(key, amount)]) }
-fn offer(key: Text, price: Int, limit: Int? = none) -> Offer<Text> { Offer { key, price, limit } }
+import ./test/helpers/samples { Need, Stock, offer, one }
 
 // Two jobs that could use 7 of x between them.
 fn two_jobs() -> List<Need> {

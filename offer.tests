@@ -1,4 +1,4 @@
-fn offer(key: Text, price: Int, limit: Int? = none) -> Offer<Text> { Offer { key, price, limit } }
+import ./test/helpers/samples { offer }
 
 test "a price or a limit may be 0, and there may be no offers" {
   expect check_offers([offer("small", 0), offer("large", 25, 0), offer("gpu", 0, 0)]) succeeds

@@ -1,8 +1,4 @@
-type Stock = Bundle<Text>
-type Need = Requirement<Text>
-
-fn one(key: Text, amount: Int) -> Stock { Stock.of([(key, amount)]) }
-fn offer(key: Text, price: Int, limit: Int? = none) -> Offer<Text> { Offer { key, price, limit } }
+import ./test/helpers/samples { Need, Stock, offer, one }
 
 test "a job pays more if that leaves the holdings to a job that saves more by them" {
   jobs = [Need.any_of([one("x", 1), one("y", 1)]), Need.at_least(one("x", 1))]

@@ -1,6 +1,8 @@
 // Runs each operation on thousands of bundles or keys, where the right answer is known.
 
 import enough { Bundle, Offer, Plan, Requirement }
+import ./helpers/checks { check, in_under, plan_in_under }
+import ./helpers/samples { SampleKeys, with_limit_on_each }
 
 type Stock = Bundle<Int>
 type Need = Requirement<Int>
@@ -10,35 +12,20 @@ fn splits(total: Size) -> Need {
   Need.any_of(List.filled_by(total + 1, i => Stock.of([(0, i), (1, total - i)])))
 }
 
-fn check(holds: Bool, what: Str) {
-  if not holds { panic("wrong answer for {what}") }
-}
-
-// Keys 0 to 4 are small, large, license, gpu and ram.
-fn numbered_job(i: Size) -> Need {
-  Need.any_of([
-    Stock.of([(0, 2 + i % 7)]),
-    Stock.of([(1, 1 + i % 3), (2, 1 + i % 2)]),
-    Stock.of([(3, 1 + i % 2), (4, 1 + i % 9)]),
-  ])
-}
-
 fn check_in_a_second(jobs: [Need], holdings: Stock, offers: [Offer<Int>], cost: Int, what: Str) {
-  start = Clock.monotonic()
-  check(Plan.cheapest(jobs, holdings, offers)?.cost == cost, what)
-  if Clock.monotonic() - start >= 1s { panic("{what} took a second or more") }
+  check(plan_in_under(1s, what, jobs, holdings, offers)?.cost == cost, what)
 }
 
 fn check_plans() {
-  jobs = List.filled_by(200_000, i => numbered_job(i))
-  prices: List<Int> = [10, 25, 20, 30, 3]
-  offers = List.filled_by(prices.size, key => Offer<Int> { key, price: prices[key] })
-  holdings = Stock.of([(0, 20), (1, 6), (2, 4), (3, 4), (4, 16)])
+  keys = SampleKeys<Int> { small: 0, large: 1, license: 2, gpu: 3, ram: 4 }
+  jobs = keys.numbered_jobs(200_000)
+  offers = keys.offers()
+  holdings = keys.holdings_h()
   check_in_a_second(jobs[..30], holdings, offers, 667, "30 jobs")
   check_in_a_second(jobs[..1000], Stock.empty(), offers, 43_088, "1,000 jobs")
 
   // What the jobs can't use up, or can't use at all, mustn't slow the search.
-  generous = offers.map(offer => Offer { ..offer, limit: 1_000_000 })
+  generous = with_limit_on_each(offers, 1_000_000)
   check_in_a_second(jobs[..30], holdings, generous, 667, "30 jobs with generous limits")
   plenty = Stock.of(List.filled_by(5, key => (key, 1_000_000)))
   check_in_a_second(jobs[..1000], plenty, [], 0, "1,000 jobs with plenty on hand")
@@ -59,17 +46,19 @@ fn check_renaming_many_keys() {
   count = 100_000
   held = Bundle.of(List.filled_by(count, i => ("old {i}", i + 1)))
   names = Map.of_pairs(List.filled_by(count, i => ("old {i}", "new {i}")))
-  start = Clock.monotonic()
-  renamed = held.renamed(names)
-  if Clock.monotonic() - start >= 1s { panic("renaming 100,000 keys took a second or more") }
+  renamed =
+    in_under(1s, "renaming 100,000 keys", () => held.renamed(names) catch e { panic("{e}") })
   check(renamed == Bundle.of(List.filled_by(count, i => ("new {i}", i + 1))), "100,000 new names")
   check(Requirement.at_least(held).renamed(names) == Requirement.at_least(renamed), "a wide job")
 
   // One long table serves for many small jobs, so its unused entries mustn't cost anything.
   jobs = List.filled_by(count, i => Requirement.at_least(Bundle.of([("old {i}", 1)])))
-  jobs_start = Clock.monotonic()
-  check(jobs.all(job => job.renamed(names).is_met_by(renamed)), "100,000 renamed jobs")
-  if Clock.monotonic() - jobs_start >= 1s { panic("renaming 100,000 jobs took a second or more") }
+  what = "100,000 renamed jobs"
+  are_met = in_under(1s, what, () => {
+    jobs.all(job => job.renamed(names).is_met_by(renamed)) catch e { panic("{e}") }
+  })
+
+  check(are_met, what)
 }
 
 fn check_renaming_many_bundles() {

@@ -1,17 +1,13 @@
 // Plans for particular jobs, as a program that imports the package would ask for them.
 
-import enough { Bundle, Offer, Plan, Requirement }
+import enough { Offer, Plan }
+import ../test/helpers/samples {
+  Need, Stock, holdings_h, job_a, licensed_large, numbered_jobs, offer, one, usual_offers,
+}
 
-type Stock = Bundle<Text>
-type Need = Requirement<Text>
-
-fn one(key: Text, amount: Int) -> Stock { Stock.of([(key, amount)]) }
-fn licensed_large() -> Stock { Stock.of([("large", 1), ("license", 1)]) }
-fn job_a() -> Need { Need.any_of([one("small", 4), licensed_large()]) }
 fn job_b() -> Need { Need.any_of([one("small", 5), one("gpu", 1)]) }
-fn offer(key: Text, price: Int, limit: Int? = none) -> Offer<Text> { Offer { key, price, limit } }
 
-fn usual_offers(small_limit: Int? = none) -> List<Offer<Text>> {
+fn offers_for_a_and_b(small_limit: Int? = none) -> List<Offer<Text>> {
   [offer("small", 10, small_limit), offer("large", 25), offer("license", 20), offer("gpu", 70)]
 }
 
@@ -20,7 +16,7 @@ fn plan_for(jobs: [Need], holdings: Stock, offers: [Offer<Text>]) -> Plan<Text> 
 }
 
 test "a job takes the bundle that's cheapest to complete" {
-  plan = plan_for([job_a()], Stock.of([("small", 1), ("license", 1)]), usual_offers())
+  plan = plan_for([job_a()], Stock.of([("small", 1), ("license", 1)]), offers_for_a_and_b())
   expect plan.bundles == [licensed_large()]
   expect plan.purchase == one("large", 1) and plan.cost == 25 and plan.left == one("small", 1)
 }
@@ -36,16 +32,16 @@ test "with no offers, the holdings are shared out if they can be" {
 
 test "a limit on what's for sale changes what the jobs take" {
   jobs = [job_a(), job_b()]
-  plan = plan_for(jobs, one("small", 3), usual_offers())
+  plan = plan_for(jobs, one("small", 3), offers_for_a_and_b())
   expect plan.bundles == [one("small", 4), one("small", 5)]
   expect plan.purchase == one("small", 6) and plan.cost == 60 and plan.left.is_empty()
 
-  with_two = plan_for(jobs, one("small", 3), usual_offers(2))
+  with_two = plan_for(jobs, one("small", 3), offers_for_a_and_b(2))
   expect with_two.bundles == [licensed_large(), one("small", 5)]
   expect with_two.purchase == one("small", 2).plus(licensed_large())
   expect with_two.cost == 65 and with_two.left.is_empty()
 
-  with_one = plan_for(jobs, one("small", 3), usual_offers(1))
+  with_one = plan_for(jobs, one("small", 3), offers_for_a_and_b(1))
   expect with_one.bundles == [one("small", 4), one("gpu", 1)]
   expect with_one.purchase == Stock.of([("small", 1), ("gpu", 1)])
   expect with_one.cost == 80 and with_one.left.is_empty()
@@ -74,7 +70,7 @@ test "no jobs leave everything, and an impossible job has no plan" {
   expect plan.bundles.is_empty()
   expect plan.purchase.is_empty() and plan.cost == 0 and plan.left == one("x", 1)
 
-  expect Plan.cheapest([job_a(), Need.impossible()], Stock.empty(), usual_offers()) is none
+  expect Plan.cheapest([job_a(), Need.impossible()], Stock.empty(), offers_for_a_and_b()) is none
 }
 
 test "a bad offer is refused, even where it isn't needed" {
@@ -141,7 +137,7 @@ test "the key that's named is one that every cheapest plan buys too much of, if 
 }
 
 test "a plan prints what each job takes, what to buy and what's left" {
-  plan = plan_for([job_a(), job_b()], Stock.of([("small", 3), ("disk", 2)]), usual_offers(1))
+  plan = plan_for([job_a(), job_b()], Stock.of([("small", 3), ("disk", 2)]), offers_for_a_and_b(1))
   expect "{plan}".lines() == [
     `job 1 takes {small: 4}`,
     `job 2 takes {gpu: 1}`,
@@ -152,25 +148,9 @@ test "a plan prints what each job takes, what to buy and what's left" {
   expect "{plan_for([], Stock.empty(), [])}".lines() == [`buy {} for 0`, `{} is left`]
 }
 
-fn numbered_job(i: Int) -> Need {
-  Need.any_of([
-    one("small", 2 + i % 7),
-    Stock.of([("large", 1 + i % 3), ("license", 1 + i % 2)]),
-    Stock.of([("gpu", 1 + i % 2), ("ram", 1 + i % 9)]),
-  ])
-}
-
 test "thirty jobs with holdings, and a thousand without" {
-  jobs = List.filled_by(1000, i => numbered_job(i))
-  offers = [
-    offer("small", 10),
-    offer("large", 25),
-    offer("license", 20),
-    offer("gpu", 30),
-    offer("ram", 3),
-  ]
-  holdings = Stock.of([("small", 20), ("large", 6), ("license", 4), ("gpu", 4), ("ram", 16)])
-  expect plan_for(jobs[..20], holdings, offers).cost == 293
-  expect plan_for(jobs[..30], holdings, offers).cost == 667
-  expect plan_for(jobs, Stock.empty(), offers).cost == 43_088
+  jobs = numbered_jobs(1000)
+  expect plan_for(jobs[..20], holdings_h(), usual_offers()).cost == 293
+  expect plan_for(jobs[..30], holdings_h(), usual_offers()).cost == 667
+  expect plan_for(jobs, Stock.empty(), usual_offers()).cost == 43_088
 }

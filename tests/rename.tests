@@ -1,17 +1,9 @@
 // Renames particular bundles and requirements, as a program that imports the package would.
 
-import enough { Bundle, Offer, Plan, Requirement }
-
-type Stock = Bundle<Text>
-type Need = Requirement<Text>
+import enough { Plan }
+import ../test/helpers/samples { Need, Stock, job_a, offer, one }
 
 const most = Int.max_value()
-
-fn one(key: Text, amount: Int) -> Stock { Stock.of([(key, amount)]) }
-
-fn job_a() -> Need {
-  Need.any_of([one("small", 4), Stock.of([("large", 1), ("license", 1)])])
-}
 
 fn names(take pairs: List<(Text, Text)>) -> Map<Text, Text> { Map.of_pairs(pairs) }
 
@@ -86,7 +78,7 @@ test "renamed holdings can be subtracted and planned with" {
   held = Stock.of([("sm", 1), ("lic", 1)]).renamed(names([("sm", "small"), ("lic", "license")]))
   expect job_a().remaining(held) == Need.any_of([one("small", 3), one("large", 1)])
 
-  offers: List<Offer<Text>> = [Offer { key: "small", price: 10 }, Offer { key: "large", price: 25 }]
+  offers = [offer("small", 10), offer("large", 25)]
   plan = Plan.cheapest([job_a()], held, offers) else panic("there's no plan")
   expect plan.purchase == one("large", 1) and plan.cost == 25 and plan.left == one("small", 1)
 }

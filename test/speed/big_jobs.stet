@@ -1,8 +1,9 @@
 // A bundle that needs more than is held and for sale doesn't make anything scarce.
 
 import random
-import ./common {
-  Need, Stock, check, numbered_jobs, offer, one, plan_in_under, stock, usual_offers,
+import ../helpers/checks { check, plan_in_under }
+import ../helpers/samples {
+  Need, Stock, numbered_jobs, offer, one, stock, usual_offers, with_limit_on_each,
 }
 
 pub fn check_one_big_job() {
@@ -13,7 +14,7 @@ pub fn check_one_big_job() {
     one("cloud", 1),
   ])
 
-  no_cloud = usual_offers(1000)
+  no_cloud = with_limit_on_each(usual_offers(), 1000)
   offers = no_cloud + [offer("cloud", 500)]
   for at in [0, 15, 30] {
     var jobs = numbered_jobs(30)
@@ -41,7 +42,7 @@ pub fn check_drawn(seed: Int) {
   keys = usual_offers().map(listed => listed.key)
   (held, for_sale) = if seed % 2 == 0 { (0, 1000) } else { (600, 400) }
   holdings = stock(keys.map(key => (key, held)))
-  offers = usual_offers(for_sale) + [offer("cloud", 500)]
+  offers = with_limit_on_each(usual_offers(), for_sale) + [offer("cloud", 500)]
   without = plan_in_under(1s, "60 jobs", jobs, holdings, offers) else panic("60 jobs have no plan")
 
   count = rng.between(1, 4)
@@ -54,7 +55,7 @@ pub fn check_drawn(seed: Int) {
   check(plan_in_under(1s, what, jobs, holdings, offers)?.cost == without.cost + 500 * count, what)
 
   // A job that can't be supplied is noticed at once, even if the others would take minutes.
-  scarce = usual_offers(150)
+  scarce = with_limit_on_each(usual_offers(), 150)
   last = if seed % 3 == 0 { Need.impossible() } else { Need.any_of(too_big(keys, edit rng)) }
   hopeless = numbered_jobs(1000) + [last]
   check(plan_in_under(1s, what, hopeless, Stock.empty(), scarce) is none, "{what}, with no plan")

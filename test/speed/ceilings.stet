@@ -2,7 +2,8 @@
 
 import enough { Ceiling }
 import random
-import ./common { Need, Stock, check, in_under, stock }
+import ../helpers/checks { check, in_under }
+import ../helpers/samples { Need, Stock, stock }
 
 // States a line at a time, with i running from 0 to n - 1 in each. In a line, commas separate the
 // bundles, a key is repeated for each unit of it, and # stands for i.

@@ -1,7 +1,8 @@
 // Keys that bundles have in common don't slow their comparisons, wherever those keys come.
 
 import random
-import ./common { Need, Stock, check, in_under, one, stock }
+import ../helpers/checks { check, in_under }
+import ../helpers/samples { Need, Stock, one, stock }
 
 fn packages(name: Str, count: Size) -> List<(Text, Int)> {
   List.filled_by(count, i => ("{name} {i}", 1))

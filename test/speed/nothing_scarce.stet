@@ -2,7 +2,8 @@
 
 import enough { Offer }
 import random
-import ./common { Need, Stock, check, offer, one, plan_in_under, stock }
+import ../helpers/checks { check, plan_in_under }
+import ../helpers/samples { Need, Stock, offer, one, stock }
 
 pub fn check_a_catalog() {
   jobs = List.filled(1000, Need.any_of(List.filled_by(1000, i => one("sku {i}", 1))))

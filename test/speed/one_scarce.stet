@@ -2,9 +2,8 @@
 
 import enough { Offer }
 import random
-import ./common {
-  Need, Stock, check, numbered_jobs, offer, one, plan_in_under, stock, usual_offers,
-}
+import ../helpers/checks { check, plan_in_under }
+import ../helpers/samples { Need, Stock, numbered_jobs, offer, one, stock, usual_offers }
 
 // Each file goes on the disk or in the cloud.
 fn files(scale: Int) -> List<Need> {
