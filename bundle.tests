@@ -62,6 +62,14 @@ test "more of one thing doesn't make up for less of another" {
   expect not Bundle<Text>.of([("cpu", 2), ("gpu", 8)]).contains(needed)
 }
 
+test "a union has the larger amounts, and without leaves what's beyond the other's" {
+  first = Bundle<Text>.of([("small", 3), ("disk", 2)])
+  second = Bundle<Text>.of([("small", 1), ("gpu", 1)])
+  expect first.union(second) == Bundle<Text>.of([("small", 3), ("disk", 2), ("gpu", 1)])
+  expect first.without(second) == Bundle<Text>.of([("small", 2), ("disk", 2)])
+  expect second.without(first) == Bundle<Text>.of([("gpu", 1)])
+}
+
 test "bundles and errors print" {
   expect "{Bundle<Text>.of([("cpu", 2), ("ram", 8)])}" == `{cpu: 2, ram: 8}`
   expect "{Bundle<Text>.empty()}" == `{}`

@@ -118,6 +118,14 @@ test "the largest insufficient holdings are one short of every bundle" {
   expect ceilings.count(listed => listed.allows(hoard)) == 1
 }
 
+test "what remains has ceilings of its own, and so does a renamed requirement" {
+  missing = job_a().remaining(Stock.of([("small", 3), ("license", 1)]))
+  expect "{missing.largest_insufficient()}" == `[at most {small: 0, large: 0}]`
+
+  merged = job_a().renamed(Map.of_pairs([("large", "small"), ("license", "small")]))
+  expect "{merged.largest_insufficient()}" == `[at most {small: 1}]`
+}
+
 test "nothing falls short of the free requirement, and anything does of the impossible one" {
   expect Need.free().largest_insufficient().is_empty()
   expect "{Need.impossible().largest_insufficient()}" == "[anything]"

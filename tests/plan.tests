@@ -6,6 +6,7 @@ import ../test/helpers/samples {
 }
 
 fn job_b() -> Need { Need.any_of([one("small", 5), one("gpu", 1)]) }
+fn needs(key: Text, amount: Int) -> Need { Need.at_least(one(key, amount)) }
 
 fn offers_for_a_and_b(small_limit: Int? = none) -> List<Offer<Text>> {
   [offer("small", 10, small_limit), offer("large", 25), offer("license", 20), offer("gpu", 70)]
@@ -47,6 +48,37 @@ test "a limit on what's for sale changes what the jobs take" {
   expect with_one.cost == 80 and with_one.left.is_empty()
 }
 
+test "jobs that are combined to share resources buy less than separate ones do" {
+  backup = needs("small", 5)
+  sharing = plan_for([job_a().both(backup)], one("small", 3), usual_offers())
+  expect sharing.purchase == one("small", 2) and sharing.cost == 20
+
+  apart = plan_for([job_a(), backup], one("small", 3), usual_offers())
+  expect apart.purchase == one("small", 6) and apart.cost == 60
+}
+
+test "nothing is bought from an offer whose limit is 0" {
+  plan = plan_for([job_a()], one("small", 3), offers_for_a_and_b(0))
+  expect plan.bundles == [licensed_large()] and plan.cost == 45 and plan.left == one("small", 3)
+
+  sold_out = [offer("small", 10, 0), offer("large", 25, 0), offer("license", 20)]
+  expect Plan.cheapest([job_a()], one("small", 3), sold_out) is none
+}
+
+test "plans that differ only in their cost, or only in what's left, aren't equal" {
+  plan = plan_for([job_a()], one("small", 3), usual_offers())
+  expect plan.purchase == one("small", 1) and plan.cost == 10
+
+  dearer_small = [offer("small", 11), offer("large", 25), offer("license", 20)]
+  dearer = plan_for([job_a()], one("small", 3), dearer_small)
+  expect (dearer.bundles, dearer.purchase, dearer.left) == (plan.bundles, plan.purchase, plan.left)
+  expect dearer != plan
+
+  spare = plan_for([job_a()], Stock.of([("small", 3), ("disk", 1)]), usual_offers())
+  expect (spare.bundles, spare.purchase, spare.cost) == (plan.bundles, plan.purchase, plan.cost)
+  expect spare != plan
+}
+
 test "a bundle that's over the limit can be taken if the holdings make up the rest" {
   jobs = [Need.any_of([one("small", 1001), one("cloud", 30)])]
   offers = [offer("small", 10, 1000), offer("cloud", 500)]
@@ -86,8 +118,6 @@ test "a bad offer is refused, even where it isn't needed" {
 }
 
 const most = Int.max_value()
-
-fn needs(key: Text, amount: Int) -> Need { Need.at_least(one(key, amount)) }
 
 test "the jobs' total may pass the largest amount, but the purchase may not" {
   jobs = [needs("x", most), needs("x", 1)]
@@ -153,4 +183,29 @@ test "thirty jobs with holdings, and a thousand without" {
   expect plan_for(jobs[..20], holdings_h(), usual_offers()).cost == 293
   expect plan_for(jobs[..30], holdings_h(), usual_offers()).cost == 667
   expect plan_for(jobs, Stock.empty(), usual_offers()).cost == 43_088
+}
+
+test "a job that needs all the holdings costs the same, whether it's first or last" {
+  var jobs = numbered_jobs(30)
+  jobs.insert(each(0, 30), Need.at_least(holdings_h()))
+  plan = plan_for(jobs, holdings_h(), usual_offers())
+  expect plan.cost == 1245 and plan.left.is_empty()
+}
+
+fn eight_machines() -> List<Stock> { List.filled_by(8, i => one("machine {i}", 1)) }
+fn one_of_each_machine() -> Stock { Stock.of(List.filled_by(8, i => ("machine {i}", 1))) }
+
+test "of two jobs that want the same machine, one goes to the cloud, however they're listed" {
+  firsts = eight_machines().map(machine => Need.any_of([machine, one("cloud", 1)]))
+  in_pairs = List.filled_by(16, at => firsts[at / 2])
+  plan = plan_for(each(in_pairs, firsts + firsts), one_of_each_machine(), [offer("cloud", 5)])
+  expect plan.purchase == one("cloud", 8) and plan.cost == 40 and plan.left.is_empty()
+}
+
+test "jobs that can take any machine each get their own, if there are enough" {
+  job = Need.any_of(eight_machines())
+  plan = plan_for(List.filled(8, job), one_of_each_machine(), [])
+  expect plan.cost == 0 and eight_machines().all(machine => plan.bundles.has(machine))
+
+  expect Plan.cheapest(List.filled(9, job), one_of_each_machine(), []) is none
 }
