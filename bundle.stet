@@ -1,5 +1,7 @@
 // Whole-number amounts of resources. A bundle may stand for what's needed or for what's on hand.
 
+part proofs/bundle
+
 pub type Amount = Int where it >= 0
 
 // Zeros aren't stored, so that bundles with the same amounts are equal.
@@ -310,17 +312,6 @@ pub spec fn is_sum_less<K: Key + Copy + Owned>(
   d: Bundle<K>,
 ) -> Bool {
   is_sum_within(a, b, c, d) and not is_sum_within(c, d, a, b)
-}
-
-// A bundle with one key. It's only for proofs, which can't assume that `Bundle.of` returns. It
-// isn't a spec function, since those can't build a Map.
-pub fn holding_only<K: Key + Copy + Owned>(key: K, amount: Amount) -> Bundle<K> {
-  require amount > 0
-  claim never panics
-
-  var amounts = Map<K, Amount>()
-  amounts[key] = amount
-  Bundle { amounts }
 }
 
 spec fn stated_total<K: Key + Copy + Owned>(pairs: [(K, Int)], key: K) -> Int {

@@ -275,20 +275,6 @@ pub spec fn any_contains<K: Key + Copy + Owned>(ceilings: [Ceiling<K>], other: C
   any ceiling in ceilings { ceiling.contains(other) }
 }
 
-// Whether these are just the highest ceilings that allow none of the bundles.
-pub spec fn are_highest_below<K: Key + Copy + Owned>(
-  ceilings: [Ceiling<K>],
-  bundles: [Bundle<K>],
-) -> Bool {
-  are_distinct_maximums(ceilings)
-    and (every holdings: Bundle<K> {
-      any_allows(ceilings, holdings) == every bundle in bundles { not holdings.contains(bundle) }
-    })
-    and every other: Ceiling<K> {
-      any_contains(ceilings, other) == every bundle in bundles { not other.allows(bundle) }
-    }
-}
-
 // Whether no listed ceiling contains another.
 pub spec fn are_distinct_maximums<K: Key + Copy + Owned>(ceilings: [Ceiling<K>]) -> Bool {
   every i, ceiling in ceilings {

@@ -1,7 +1,7 @@
 // The terms that the claims about plans are written in. A choice is a list with a bundle for each
 // job. Nothing here runs, and its arithmetic is exact.
 
-import ./bundle { Amount, Bundle, to_buy }
+import ./bundle { Bundle, to_buy }
 import ./enough { Requirement }
 import ./offer { Offer }
 
@@ -30,11 +30,6 @@ pub spec fn cost_of<K: Key + Copy + Owned>(
   offers: [Offer<K>],
 ) -> Int {
   offers.sum(offer => offer.price * to_buy(choice, holdings, offer.key))
-}
-
-// Whether a stored cost is the true one, or none because that's too large.
-pub spec fn is_exactly(stored: Amount?, cost: Int) -> Bool {
-  if stored is some(amount) { amount == cost } else { cost > Int.max_value() }
 }
 
 // Whether a choice gives each job one of its bundles, and buys only what's for sale.

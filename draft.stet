@@ -193,69 +193,3 @@ inline fn handicap<K: Key + Copy + Owned>(
   if mine > theirs and mine + later > resource.capacity { return none }
   Score.of(resource.price, max(resource.useful(theirs, later) - resource.useful(mine, later), 0))
 }
-
-// Whether each draft that's kept was given, and each that was given is beaten by one that's kept.
-pub spec fn is_pruned<K: Key + Copy + Owned, P: Owned>(
-  kept: [Draft<P>],
-  given: [Draft<P>],
-  scarce: [Resource<K>],
-  later: [Total],
-) -> Bool {
-  (every draft in kept {
-    any other in given { identical(draft, other) }
-  })
-    and every other in given {
-      any draft in kept { beats(draft, other, scarce, later) }
-    }
-}
-
-// Whether a is at least as good as b, even if the later jobs take what's worst for it.
-pub spec fn beats<K: Key + Copy + Owned, P: Owned>(
-  a: Draft<P>,
-  b: Draft<P>,
-  scarce: [Resource<K>],
-  later: [Total],
-) -> Bool {
-  a.used.size == b.used.size == later.size == scarce.size
-    and (every at, resource in scarce { has_room(resource, a.used[at], b.used[at], later[at]) })
-    and min(a.score.value() + handicaps(a.used, b.used, scarce, later, scarce.size), most_points())
-      <= b.score.value()
-}
-
-pub spec fn has_room<K: Key + Copy + Owned>(
-  resource: Resource<K>,
-  mine: Int,
-  theirs: Int,
-  later: Int,
-) -> Bool {
-  mine <= theirs or mine + later <= resource.capacity
-}
-
-// How much more of the holdings the later jobs could get after `theirs` than after `mine`.
-pub spec fn behind<K: Key + Copy + Owned>(
-  resource: Resource<K>,
-  mine: Int,
-  theirs: Int,
-  later: Int,
-) -> Int {
-  max(min(max(resource.held - theirs, 0), later) - min(max(resource.held - mine, 0), later), 0)
-}
-
-// What that adds to a score, over the first few resources.
-pub spec fn handicaps<K: Key + Copy + Owned>(
-  mine: [Total],
-  theirs: [Total],
-  scarce: [Resource<K>],
-  later: [Total],
-  count: Int,
-) -> Int {
-  claim result >= 0
-
-  if count <= 0 or count > min(min(mine.size, theirs.size), min(scarce.size, later.size)) {
-    return 0
-  }
-
-  at = count - 1
-  handicaps(mine, theirs, scarce, later, at)
-    + points(scarce[at].price, behind(scarce[at], mine[at], theirs[at], later[at]))
-}

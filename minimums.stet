@@ -1,5 +1,7 @@
 // Collects bundles, and keeps only the minimum ones.
 
+part proofs/minimums
+
 import ./bundle { Bundle }
 import ./clues { Clues }
 import ./enough { Requirement }
@@ -74,14 +76,4 @@ pub fn Minimums.into_list(take self) -> List<Bundle<K>> {
   }
 
   bundles
-}
-
-pub spec fn Minimums.is_met_by(self, holdings: Bundle<K>) -> Bool {
-  any one in @kept { holdings.contains(one.bundle) }
-}
-
-pub spec fn are_distinct_minimums<K: Key + Copy + Owned>(bundles: [Bundle<K>]) -> Bool {
-  every i, bundle in bundles {
-    every j, other in bundles { i == j or not bundle.contains(other) }
-  }
 }

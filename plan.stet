@@ -1,5 +1,7 @@
 // What to buy for a list of jobs, and which bundle each of them takes.
 
+part proofs/plan
+
 import ./bundle { Amount, Bundle, supply, to_buy, total_of }
 import ./choice { buys_too_much, can_buy, cost_of, is_allowed, is_best, is_cheapest }
 import ./enough { Requirement }
@@ -170,17 +172,4 @@ fn unavoidable_key<K: Key + Copy + Owned>(
   }
 
   none
-}
-
-proof fn capping_rules_out_large_amounts<K: Key + Copy + Owned>(
-  choice: [Bundle<K>],
-  holdings: Bundle<K>,
-  offers: [Offer<K>],
-  all_capped: [Offer<K>],
-) {
-  require all_capped.size == offers.size
-  require every at, offer in offers { identical(all_capped[at], capped(offer)) }
-  claim cost_of(choice, holdings, all_capped) == cost_of(choice, holdings, offers)
-  claim can_buy(choice, holdings, all_capped)
-    == (can_buy(choice, holdings, offers) and not buys_too_much(choice, holdings))
 }

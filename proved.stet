@@ -112,6 +112,60 @@ pub proof fn no_ceiling_could_be_higher(need: Requirement<Text>, higher: Ceiling
   }
 }
 
+pub proof fn renaming_keeps_enough(
+  need: Requirement<Text>,
+  held: Bundle<Text>,
+  names: Map<Text, Text>,
+) {
+  require need.is_met_by(held)
+
+  claim if need.renamed(names) returns new_need {
+    if held.renamed(names) returns new_held { new_need.is_met_by(new_held) }
+  }
+
+  met = need.bundles().first_where(bundle => held.contains(bundle)) else never
+  more_moves_more(met, held, names)
+}
+
+pub proof fn an_unmentioned_key_keeps_its_amount(
+  held: Bundle<Text>,
+  names: Map<Text, Text>,
+  key: Text,
+) {
+  require every from, to in names { from != key and to != key }
+
+  claim if held.renamed(names) returns renamed { renamed.amount(key) == held.amount(key) }
+}
+
+pub proof fn an_empty_table_changes_nothing(
+  held: Bundle<Text>,
+  need: Requirement<Text>,
+  names: Map<Text, Text>,
+) {
+  require names.is_empty()
+
+  claim held.renamed(names) returns renamed and renamed == held
+  claim need.renamed(names) returns renamed and renamed == need
+
+  prove every bundle: Bundle<Text> {
+    every key: Text { bundle.renamed_amount(names, key) == bundle.amount(key) }
+  } by {
+    a_lone_key_moves_whole(bundle, names, key)
+  }
+}
+
+// Tables are equal if they have the same entries, in any order.
+pub proof fn the_order_of_the_entries_is_ignored(
+  held: Bundle<Text>,
+  a: Map<Text, Text>,
+  b: Map<Text, Text>,
+  key: Text,
+) {
+  require a == b
+
+  claim held.renamed_amount(a, key) == held.renamed_amount(b, key)
+}
+
 // Wherever `then` can combine the jobs, a plan buys one of the minimum bundles that are missing.
 pub proof fn a_purchase_is_a_missing_minimum(
   jobs: [Requirement<Text>],

@@ -7,14 +7,14 @@
 part proofs/search
 
 import ./bundle { Amount, Bundle, total_of }
-import ./choice { buys_less, cost_of, is_allowed, is_best, is_choice, is_exactly }
+import ./choice { buys_less, cost_of, is_allowed, is_best, is_choice }
 import ./draft { Draft, beats, is_pruned, worth_keeping }
 import ./enough { Requirement }
 import ./market {
   Market, is_scarce, is_usable, is_usable_choice, most_in, most_over, scarce_in, within_the_most,
 }
 import ./offer { Offer, are_valid, is_in_range }
-import ./ranking { describes, dominates, is_no_worse, is_within, overlaps, rank, units }
+import ./proofs/ranking { describes, dominates, is_no_worse, is_within, overlaps, rank, units }
 import ./resource { Resource, Total, Unbounded, charge, fits, is_usage }
 import ./score { Score, most_points, per_cost }
 

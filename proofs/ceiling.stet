@@ -2,6 +2,20 @@
 
 part of ceiling
 
+// Whether these are just the highest ceilings that allow none of the bundles.
+spec fn are_highest_below<K: Key + Copy + Owned>(
+  ceilings: [Ceiling<K>],
+  bundles: [Bundle<K>],
+) -> Bool {
+  are_distinct_maximums(ceilings)
+    and (every holdings: Bundle<K> {
+      any_allows(ceilings, holdings) == every bundle in bundles { not holdings.contains(bundle) }
+    })
+    and every other: Ceiling<K> {
+      any_contains(ceilings, other) == every bundle in bundles { not other.allows(bundle) }
+    }
+}
+
 // Whether the ceilings after allow just what those before did, apart from what contains the bundle.
 spec fn is_ruled_out<K: Key + Copy + Owned>(
   after: [Ceiling<K>],

@@ -9,6 +9,11 @@ spec fn Picks.items(self) -> [Bundle<K>] {
   }
 }
 
+// Whether a stored cost is the true one, or none because that's too large.
+spec fn is_exactly(stored: Amount?, cost: Int) -> Bool {
+  if stored is some(amount) { amount == cost } else { cost > Int.max_value() }
+}
+
 // Whether the rival costs more than the best choice, or as much for no fewer units.
 spec fn is_as_cheap<K: Key + Copy + Owned>(
   resources: [Resource<K>],

@@ -1,16 +1,16 @@
 // The order in which the search prefers choices, and the facts about it that its proof needs.
 // Nothing here runs.
 
-import ./bundle { Bundle, total_of }
-import ./choice { buys_less, is_choice }
-import ./draft { Draft, beats, behind, handicaps }
-import ./enough { Requirement }
-import ./market { is_scarce, is_usable_choice, points_apart, scarce_in, the_rest_add_up }
-import ./resource {
+import ../bundle { Bundle, total_of }
+import ../choice { buys_less, is_choice }
+import ../draft { Draft, beats, behind, handicaps }
+import ../enough { Requirement }
+import ../market { is_scarce, is_usable_choice, points_apart, scarce_in, the_rest_add_up }
+import ../resource {
   Resource, Total, Unbounded, charge, fits, is_listed, is_usage, is_used, unlimited,
   unused_key_is_not_chosen,
 }
-import ./score { more_units_score_more, most_points, per_cost, points, points_add_up }
+import ../score { more_units_score_more, most_points, per_cost, points, points_add_up }
 
 // The score of some bundles, with no limit. They only have to share the scarce holdings.
 pub spec fn rank<K: Key + Copy + Owned>(

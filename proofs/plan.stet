@@ -1,0 +1,16 @@
+// The lemma behind the second search, for a plan that fits.
+
+part of plan
+
+proof fn capping_rules_out_large_amounts<K: Key + Copy + Owned>(
+  choice: [Bundle<K>],
+  holdings: Bundle<K>,
+  offers: [Offer<K>],
+  all_capped: [Offer<K>],
+) {
+  require all_capped.size == offers.size
+  require every at, offer in offers { identical(all_capped[at], capped(offer)) }
+  claim cost_of(choice, holdings, all_capped) == cost_of(choice, holdings, offers)
+  claim can_buy(choice, holdings, all_capped)
+    == (can_buy(choice, holdings, offers) and not buys_too_much(choice, holdings))
+}
