@@ -48,12 +48,12 @@ pub fn Bundle.of(pairs: [(K, Int)]) -> Bundle<K> fails AmountError<K> {
   }
 
   claim if fails :negative(key) {
-    any at, pair in pairs { are_valid(pairs[..at]) and pair.0 == key and pair.1 < 0 }
+    any at, pair in pairs { can_add_up(pairs[..at]) and pair.0 == key and pair.1 < 0 }
   }
 
   claim if fails :too_large(key) {
     any at, pair in pairs {
-      are_valid(pairs[..at])
+      can_add_up(pairs[..at])
         and pair.0 == key
         and stated_total(pairs[..at], key) + pair.1 > Int.max_value()
     }
@@ -319,7 +319,7 @@ spec fn stated_total<K: Key + Copy + Owned>(pairs: [(K, Int)], key: K) -> Int {
 }
 
 // Whether none of these pairs has to be refused.
-spec fn are_valid<K: Key + Copy + Owned>(pairs: [(K, Int)]) -> Bool {
+spec fn can_add_up<K: Key + Copy + Owned>(pairs: [(K, Int)]) -> Bool {
   every pair in pairs {
     pair.1 >= 0 and stated_total(pairs, pair.0) <= Int.max_value()
   }

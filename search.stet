@@ -14,7 +14,9 @@ import ./market {
   Market, is_scarce, is_usable, is_usable_choice, most_in, most_over, scarce_in, within_the_most,
 }
 import ./offer { Offer, are_valid, is_in_range }
-import ./proofs/ranking { describes, dominates, is_no_worse, is_within, overlaps, rank, units }
+import ./proofs/ranking {
+  describes, dominates, is_no_worse, others_could_use, overlaps, rank, units,
+}
 import ./resource { Resource, Total, Unbounded, charge, fits, is_usage }
 import ./score { Score, most_points, per_cost }
 

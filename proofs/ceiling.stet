@@ -45,7 +45,7 @@ spec fn is_lowered<K: Key + Copy + Owned>(
 }
 
 // Whether a ceiling contains what `high` would be with this limit on one key.
-spec fn covers<K: Key + Copy + Owned>(
+spec fn contains_lowered<K: Key + Copy + Owned>(
   ceiling: Ceiling<K>,
   high: Ceiling<K>,
   key: K,
@@ -89,8 +89,10 @@ spec fn is_settled<K: Key + Copy + Owned>(
   limit: Int,
 ) -> Bool {
   0 <= at < ceilings.size
-    and ((any low in lowered { covers(low, ceilings[at], key, limit) })
-      or any i, other in ceilings { i != at and covers(other, ceilings[at], key, limit) })
+    and ((any low in lowered { contains_lowered(low, ceilings[at], key, limit) })
+      or any i, other in ceilings {
+        i != at and contains_lowered(other, ceilings[at], key, limit)
+      })
 }
 
 // Whether these are what's worth keeping of the ceilings at some positions, with a lower limit.
@@ -118,9 +120,10 @@ spec fn has_way<K: Key + Copy + Owned>(
   high: Ceiling<K>,
   key: K,
 ) -> Bool {
-  (any low in lowered { covers(low, high, key, bundle.amount(key) - 1) }) or any other in ceilings {
-    not other.allows(bundle) and covers(other, high, key, bundle.amount(key) - 1)
-  }
+  (any low in lowered { contains_lowered(low, high, key, bundle.amount(key) - 1) })
+    or any other in ceilings {
+      not other.allows(bundle) and contains_lowered(other, high, key, bundle.amount(key) - 1)
+    }
 }
 
 spec fn has_each_way<K: Key + Copy + Owned>(
@@ -165,7 +168,7 @@ proof fn what_is_short_is_covered<K: Key + Copy + Owned>(
 ) {
   require high.contains(other), not other.allows(bundle)
   require every key, amount in bundle.amounts {
-    any ceiling in after { covers(ceiling, high, key, amount - 1) }
+    any ceiling in after { contains_lowered(ceiling, high, key, amount - 1) }
   }
 
   claim any_contains(after, other)
@@ -192,9 +195,9 @@ proof fn some_way_is_kept<K: Key + Copy + Owned>(
   decreases ceilings[at].height(key)
 
   spec high = ceilings[at]
-  if not any low in lowered { covers(low, high, key, limit) } {
+  if not any low in lowered { contains_lowered(low, high, key, limit) } {
     next = range_list(0, ceilings.size)
-        .first_where(i => i != at and covers(ceilings[i], high, key, limit))
+        .first_where(i => i != at and contains_lowered(ceilings[i], high, key, limit))
       else never
     if ceilings[next].allows(bundle) {
       prove not ceilings[next].contains(high)
@@ -262,7 +265,7 @@ proof fn nothing_is_lost<K: Key + Copy + Owned>(
   prove every high in before {
     every key, amount in bundle.amounts {
       if high.allows(bundle) {
-        any ceiling in after { covers(ceiling, high, key, amount - 1) }
+        any ceiling in after { contains_lowered(ceiling, high, key, amount - 1) }
       }
     }
   }

@@ -77,7 +77,7 @@ pub spec fn is_no_worse<K: Key + Copy + Owned>(
 }
 
 // Whether the later jobs could use as much as these bundles do.
-pub spec fn is_within<K: Key + Copy + Owned>(
+pub spec fn others_could_use<K: Key + Copy + Owned>(
   scarce: [Resource<K>],
   later: [Total],
   rest: [Bundle<K>],
@@ -95,7 +95,7 @@ pub spec fn dominates<K: Key + Copy + Owned>(
   b: [Bundle<K>],
 ) -> Bool {
   every rest: Unbounded<K> {
-    if is_within(scarce, later, rest.bundles) and fits(scarce, b + rest.bundles) {
+    if others_could_use(scarce, later, rest.bundles) and fits(scarce, b + rest.bundles) {
       is_no_worse(resources, scarce, a + rest.bundles, b + rest.bundles)
     }
   }
@@ -125,7 +125,7 @@ pub proof fn dominating_holds_for<K: Key + Copy + Owned>(
   rest: [Bundle<K>],
 ) {
   require dominates(resources, scarce, later, a, b),
-    is_within(scarce, later, rest),
+    others_could_use(scarce, later, rest),
     fits(scarce, b + rest)
   claim is_no_worse(resources, scarce, a + rest, b + rest)
 }
@@ -237,7 +237,7 @@ pub proof fn beating_dominates<K: Key + Copy + Owned, P: Owned>(
   claim dominates(resources, scarce, later, a, b)
 
   prove every rest: Unbounded<K> {
-    if is_within(scarce, later, rest.bundles) and fits(scarce, b + rest.bundles) {
+    if others_could_use(scarce, later, rest.bundles) and fits(scarce, b + rest.bundles) {
       is_no_worse(resources, scarce, a + rest.bundles, b + rest.bundles)
     }
   } by {
@@ -257,7 +257,9 @@ proof fn handicaps_bound_the_gap<K: Key + Copy + Owned>(
   b: [Bundle<K>],
   rest: [Bundle<K>],
 ) {
-  require is_within(scarce, later, rest), is_usage(scarce, mine, a), is_usage(scarce, theirs, b)
+  require others_could_use(scarce, later, rest),
+    is_usage(scarce, mine, a),
+    is_usage(scarce, theirs, b)
   require 0 <= count <= scarce.size
   claim overlaps(scarce[..count], a, rest)
     <= overlaps(scarce[..count], b, rest) + handicaps(mine, theirs, scarce, later, count)

@@ -333,7 +333,7 @@ proof fn the_other_jobs_are_within<K: Key + Copy + Owned>(
     is_usable_choice(resources, jobs[done + 1..], rest)
   require is_the_most(most, resources, scarce, jobs),
     is_the_most(later, resources, scarce, jobs[done + 1..])
-  claim is_within(scarce, later, rest) and is_within(scarce, most, start + rest)
+  claim others_could_use(scarce, later, rest) and others_could_use(scarce, most, start + rest)
 
   prove every at, resource in scarce {
     total_of(rest, resource.key) <= later[at] and total_of(start + rest, resource.key) <= most[at]

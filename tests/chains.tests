@@ -56,17 +56,17 @@ fn top_of(ceiling: Ceiling<Resource>) -> Point {
   top
 }
 
-fn covers(held: Point, needed: Point) -> Bool {
+fn is_at_least(held: Point, needed: Point) -> Bool {
   held[0] >= needed[0] and held[1] >= needed[1] and held[2] >= needed[2]
 }
 
 fn is_enough(minimums: [Point], held: Point) -> Bool {
-  minimums.any(needed => covers(held, needed))
+  minimums.any(needed => is_at_least(held, needed))
 }
 
 fn least_of(points: [Point]) -> List<Point> {
   distinct = Set.of(points).keys()
-  distinct.filter(point => distinct.all(other => other == point or not covers(point, other)))
+  distinct.filter(point => distinct.all(other => other == point or not is_at_least(point, other)))
 }
 
 // Combines each point with each of the others, one resource at a time.
