@@ -2,12 +2,11 @@
 
 part proofs/draft
 
-import ./resource { Resource, Total }
+import ./contest { Contest, Usage }
 import ./score { Score, more_units_score_more, most_points, points, points_add_up }
 
-// What some jobs take, how much that uses of each scarce resource, and its score. Wherever there's
-// a list called `later`, it has the most that the other jobs could use of each.
-pub data Draft<Picks: Owned> { picks: Picks, used: List<Total>, score: Score }
+// What some jobs take, how much that uses of each scarce resource, and its score.
+pub data Draft<Picks: Owned> { picks: Picks, used: Usage, score: Score }
 
 // Sorting doesn't pay with this many drafts, or if no resource splits them into more groups.
 const few_drafts = 32
@@ -16,31 +15,24 @@ const few_groups = 4
 // Drops each draft that another one is as good as, whatever the other jobs take.
 pub fn worth_keeping<K: Key + Copy + Owned, P: Owned>(
   take drafts: List<Draft<P>>,
-  scarce: [Resource<K>],
-  later: [Total],
+  contests: [Contest<K>],
 ) -> List<Draft<P>> {
-  require later.size == scarce.size, drafts.all(draft => draft.used.size == scarce.size)
-  claim result.all(draft => draft.used.size == scarce.size)
-  claim is_pruned(result, old drafts, scarce, later)
+  claim is_pruned(result, old drafts, contests)
 
   spec given = drafts
-  axis = axis_for(drafts, scarce, later) else return compare_all(drafts, scarce, later)
-  drafts.sort_by(draft => draft.used.get(axis) else 0)
-
-  // This drops nothing. A program that imports this package can't use the proof that sorting leaves
-  // the sizes alone, and needs them to show that it won't panic.
-  drafts.retain(draft => draft.used.size == scarce.size)
-  prove is_pruned(drafts, given, scarce, later) by {
-    prove every draft in given { beats(draft, draft, scarce, later) } by {
-      beats_itself(draft, scarce, later)
+  axis = axis_for(drafts, contests) else return compare_all(drafts, contests)
+  drafts.sort_by(draft => draft.used.at(axis))
+  prove is_pruned(drafts, given, contests) by {
+    prove every draft in given { beats(draft, draft, contests) } by {
+      beats_itself(draft, contests)
     }
   }
 
   // A sweep only drops a draft for one that came before it, so there's one in each direction.
   for _ in 0..2 {
     spec before = drafts
-    drafts = sweep(drafts, scarce, later, axis)
-    proof pruning_twice(drafts, before, given, scarce, later)
+    drafts = sweep(drafts, contests, axis)
+    proof pruning_twice(drafts, before, given, contests)
     drafts.reverse()
   }
 
@@ -49,48 +41,41 @@ pub fn worth_keeping<K: Key + Copy + Owned, P: Owned>(
 
 fn compare_all<K: Key + Copy + Owned, P: Owned>(
   take drafts: List<Draft<P>>,
-  scarce: [Resource<K>],
-  later: [Total],
+  contests: [Contest<K>],
 ) -> List<Draft<P>> {
-  require later.size == scarce.size, drafts.all(draft => draft.used.size == scarce.size)
-  claim result.all(draft => draft.used.size == scarce.size)
-  claim is_pruned(result, old drafts, scarce, later)
+  claim is_pruned(result, old drafts, contests)
 
   var kept = List<Draft<P>>()
   for done, draft in take drafts {
-    invariant is_pruned(kept, (old drafts)[..done], scarce, later)
+    invariant is_pruned(kept, (old drafts)[..done], contests)
 
-    if kept.any(other => other.stays_within(draft.score, draft, scarce, later)) { continue }
-    kept.retain(other => not draft.stays_within(other.score, other, scarce, later))
-    proof beats_itself(draft, scarce, later)
+    if kept.any(other => other.stays_within(draft.score, draft, contests)) { continue }
+    kept.retain(other => not draft.stays_within(other.score, other, contests))
+    proof beats_itself(draft, contests)
     kept.push(draft)
   }
 
   kept
 }
 
-// Returns the position of the resource to sort by, if any. That's the one that splits the drafts
-// into the most groups, where amounts that the later jobs couldn't tell apart count as one.
-fn axis_for<K: Key + Copy + Owned, P: Owned>(
-  drafts: [Draft<P>],
-  scarce: [Resource<K>],
-  later: [Total],
-) -> Size? {
-  require later.size == scarce.size, drafts.all(draft => draft.used.size == scarce.size)
-  claim if result is some(at) { at < scarce.size }
+// Returns the position of the contest to sort by, if any. That's the one that splits the drafts
+// into the most groups, where amounts that the other jobs couldn't tell apart count as one.
+fn axis_for<K: Key + Copy + Owned, P: Owned>(drafts: [Draft<P>], contests: [Contest<K>]) -> Size? {
+  claim if result is some(slot) { slot < contests.size }
 
   if drafts.size <= few_drafts { return none }
-  if scarce.size == 1 { return 0 }
+  if contests.size == 1 { return 0 }
   var best: Size? = none, most = few_groups
-  for at, resource in scarce {
+  for slot, contest in contests {
     var seen = Set<i128>()
     for draft in drafts {
-      over = max(draft.used[at] + later[at] - resource.capacity, 0)
-      seen.add(over - resource.useful(draft.used[at], later[at]))
+      used = draft.used.at(slot)
+      over = max(used + contest.others - contest.resource.capacity, 0)
+      seen.add(over - contest.useful(used))
     }
 
     if seen.size > most {
-      best = at
+      best = slot
       most = seen.size
     }
   }
@@ -103,25 +88,22 @@ fn axis_for<K: Key + Copy + Owned, P: Owned>(
 // just one.
 fn sweep<K: Key + Copy + Owned, P: Owned>(
   take drafts: List<Draft<P>>,
-  scarce: [Resource<K>],
-  later: [Total],
+  contests: [Contest<K>],
   axis: Size,
 ) -> List<Draft<P>> {
-  require later.size == scarce.size, drafts.all(draft => draft.used.size == scarce.size)
-  require axis < scarce.size
-  claim result.all(draft => draft.used.size == scarce.size)
-  claim is_pruned(result, old drafts, scarce, later)
+  require axis < contests.size
+  claim is_pruned(result, old drafts, contests)
 
   // The positions of the kept drafts that are still worth comparing with.
   var kept = List<Draft<P>>(), rivals = List<Size>()
   kept.reserve(drafts.size)
   for done, draft in take drafts {
     // Which drafts are rivals doesn't matter here, since one is only dropped for one that's kept.
-    invariant is_pruned(kept, (old drafts)[..done], scarce, later)
+    invariant is_pruned(kept, (old drafts)[..done], contests)
 
-    if rivals.any(at => kept[at].stays_within(draft.score, draft, scarce, later)) { continue }
-    rivals.retain(at => not draft.replaces(kept[at], scarce, later, axis))
-    proof beats_itself(draft, scarce, later)
+    if rivals.any(at => kept[at].stays_within(draft.score, draft, contests)) { continue }
+    rivals.retain(at => not draft.replaces(kept[at], contests, axis))
+    proof beats_itself(draft, contests)
     rivals.push(kept.size)
     kept.push(draft)
   }
@@ -134,15 +116,13 @@ fn sweep<K: Key + Copy + Owned, P: Owned>(
 fn Draft.replaces<Picks: Owned, K: Key + Copy + Owned>(
   self,
   other: Draft<Picks>,
-  scarce: [Resource<K>],
-  later: [Total],
+  contests: [Contest<K>],
   axis: Size,
 ) -> Bool {
-  require @used.size == other.used.size == later.size == scarce.size
-  require axis < scarce.size
+  require axis < contests.size
 
-  extra = handicap(scarce[axis], other.used[axis], @used[axis], later[axis]) else return true
-  @stays_within(other.score.plus(extra), other, scarce, later, ignored: axis)
+  extra = contests[axis].handicap(other.used.at(axis), @used.at(axis)) else return true
+  @stays_within(other.score.plus(extra), other, contests, ignored: axis)
 }
 
 // Whether this draft's score is within the bound, even with its handicaps against the other.
@@ -150,46 +130,26 @@ inline fn Draft.stays_within<Picks: Owned, K: Key + Copy + Owned>(
   self,
   bound: Score,
   other: Draft<Picks>,
-  scarce: [Resource<K>],
-  later: [Total],
+  contests: [Contest<K>],
   ignored: Size? = none,
 ) -> Bool {
-  require @used.size == other.used.size == later.size == scarce.size
   claim if result and ignored is none and bound.value() == other.score.value() {
-    beats(self, other, scarce, later)
+    beats(self, other, contests)
   }
 
   var worst = @score
   if worst.exceeds(bound) { return false }
-  for at, resource in scarce {
+  for slot, contest in contests {
     invariant if ignored is none {
       worst.value()
-          == min(@score.value() + handicaps(@used, other.used, scarce, later, at), most_points())
-        and every i in 0..at { has_room(scarce[i], @used[i], other.used[i], later[i]) }
+          == min(@score.value() + handicaps(@used, other.used, contests, slot), most_points())
+        and every i in 0..slot { contests[i].has_room(@used.at(i), other.used.at(i)) }
     }
 
-    if at == ignored or @used[at] <= other.used[at] { continue }
-    worst = worst.plus(handicap(resource, @used[at], other.used[at], later[at]) else return false)
+    if slot == ignored or @used.at(slot) <= other.used.at(slot) { continue }
+    worst = worst.plus(contest.handicap(@used.at(slot), other.used.at(slot)) else return false)
     if worst.exceeds(bound) { return false }
   }
 
   true
-}
-
-// The most that the later jobs could add to a score, because `mine` was used and not `theirs`.
-// Returns none if that could leave them short.
-inline fn handicap<K: Key + Copy + Owned>(
-  resource: Resource<K>,
-  mine: Total,
-  theirs: Total,
-  later: Total,
-) -> Score? {
-  claim (result is not none) == has_room(resource, mine, theirs, later)
-  claim if result is some(extra) {
-    extra.value()
-      == min(points(resource.price, behind(resource, mine, theirs, later)), most_points())
-  }
-
-  if mine > theirs and mine + later > resource.capacity { return none }
-  Score.of(resource.price, max(resource.useful(theirs, later) - resource.useful(mine, later), 0))
 }

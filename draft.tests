@@ -1,13 +1,19 @@
 import random
 import ./bundle { Amount }
-import ./resource { unlimited }
+import ./resource { Resource, Total, unlimited }
+
+fn usage(amounts: [Total]) -> Usage {
+  var used = Usage.nothing()
+  for slot, amount in amounts { used.set(slot, amount) }
+  used
+}
 
 fn draft(name: Text, used: Total, cost: Amount) -> Draft<Text> {
-  Draft { picks: name, used: [used], score: Score.of(1, cost) }
+  Draft { picks: name, used: usage([used]), score: Score.of(1, cost) }
 }
 
 fn names_kept(drafts: List<Draft<Text>>, resource: Resource<Text>, later: Total) -> List<Text> {
-  worth_keeping(drafts, [resource], [later]).map(kept => kept.picks).sorted()
+  worth_keeping(drafts, [Contest { resource, others: later }]).map(kept => kept.picks).sorted()
 }
 
 test "a dearer draft is kept only while the holdings that it saves could make up for that" {
@@ -35,18 +41,19 @@ test "sweeping keeps just what comparing every pair would" (seed: u64) {
     Resource<Int> { key, held: rng.below(20), price: rng.below(4), capacity }
   })
 
-  later = scarce.map(_ => Total(rng.below(25)))
+  contests = scarce.map(resource => Contest { resource, others: rng.below(25) })
   drafts = List.filled_by(rng.below(100), at => {
     used = scarce.map(_ => Total(rng.below(20)))
-    Draft<Int> { picks: at, used, score: Score.of(1, Amount(60 - Int(used.sum()) + rng.below(8))) }
+    score = Score.of(1, Amount(60 - Int(used.sum()) + rng.below(8)))
+    Draft<Int> { picks: at, used: usage(used), score }
   })
 
-  kept = worth_keeping(drafts, scarce, later)
+  kept = worth_keeping(drafts, contests)
   for given in drafts {
-    expect kept.any(one => one.stays_within(given.score, given, scarce, later))
+    expect kept.any(one => one.stays_within(given.score, given, contests))
   }
 
   for given in kept {
-    expect kept.count(one => one.stays_within(given.score, given, scarce, later)) == 1
+    expect kept.count(one => one.stays_within(given.score, given, contests)) == 1
   }
 }

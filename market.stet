@@ -5,6 +5,7 @@ part proofs/market
 
 import ./bundle { Amount, Bundle, total_of }
 import ./choice { is_choice }
+import ./contest { Contest, are_for }
 import ./enough { Requirement }
 import ./offer { Offer, are_valid, is_in_range }
 import ./resource { Resource, Total, are_distinct, are_the_resources, resources_of, unlimited }
@@ -68,27 +69,28 @@ pub fn Market.score_alone(self, bundle: Bundle<K>) -> Score {
 }
 
 // Lists the resources that the jobs compete for, and the most that they could use of each. For the
-// others, what one job takes has no effect on what another can take, or on what that costs.
-pub fn Market.scarce_for(self, jobs: [Requirement<K>]) -> (List<Resource<K>>, List<Total>) {
-  claim result.0.size == result.1.size
-  claim identical(result.0, scarce_in(@resources, jobs))
-  claim every at, resource in result.0 { result.1[at] == most_over(@resources, jobs, resource.key) }
+// rest, what one job takes has no effect on what another can take, or on what that costs.
+pub fn Market.contests_among(self, jobs: [Requirement<K>]) -> List<Contest<K>> {
+  claim are_for(result, scarce_in(@resources, jobs))
+  claim every contest in result {
+    contest.others == most_over(@resources, jobs, contest.resource.key)
+  }
 
   demands = @demands_of(jobs)
-  var scarce = List<Resource<K>>(), most = List<Total>()
+  var contests = List<Contest<K>>()
   for at, resource in @resources {
-    invariant scarce.size == most.size
-    invariant identical(scarce, @resources[..at].filter(done => is_scarce(@resources, jobs, done)))
-    invariant every i, done in scarce { most[i] == most_over(@resources, jobs, done.key) }
+    invariant are_for(contests, @resources[..at].filter(done => is_scarce(@resources, jobs, done)))
+    invariant every done in contests {
+      done.others == most_over(@resources, jobs, done.resource.key)
+    }
 
     demand = demands.get(resource.key) else Demand {}
     if demand.is_shared and (demand.most > resource.capacity or 0 < resource.held < demand.most) {
-      scarce.push(resource)
-      most.push(demand.most)
+      contests.push(Contest { resource, others: demand.most })
     }
   }
 
-  (scarce, most)
+  contests
 }
 
 fn Market.demands_of(self, jobs: [Requirement<K>]) -> Map<K, Demand> {

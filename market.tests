@@ -6,7 +6,7 @@ fn two_jobs() -> List<Need> {
 }
 
 fn scarce_keys(jobs: [Need], holdings: Stock, offers: [Offer<Text>]) -> List<Text> {
-  Market.of(jobs, holdings, offers).scarce_for(jobs).0.map(resource => resource.key)
+  Market.of(jobs, holdings, offers).contests_among(jobs).map(contest => contest.resource.key)
 }
 
 test "a bundle is scored for what it needs beyond the holdings" {
@@ -21,7 +21,8 @@ test "a bundle is scored for what it needs beyond the holdings" {
 test "a key is scarce if the jobs could need more than is held, or held and for sale" {
   expect scarce_keys(two_jobs(), one("x", 6), [offer("x", 1), offer("y", 1)]) == ["x"]
   expect scarce_keys(two_jobs(), Stock.empty(), [offer("x", 1, 6), offer("y", 1)]) == ["x"]
-  expect Market.of(two_jobs(), one("x", 6), [offer("y", 1)]).scarce_for(two_jobs()).1 == [7]
+  contests = Market.of(two_jobs(), one("x", 6), [offer("y", 1)]).contests_among(two_jobs())
+  expect contests.map(contest => contest.others) == [7]
 }
 
 test "a key isn't scarce if there's enough for all, or if all of it is bought" {

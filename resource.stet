@@ -111,8 +111,3 @@ pub fn Resource.overlap(self, first: Total, second: Total) -> Amount {
 
   Int(max(min(first, @held) + min(second, @held) - @held, 0))
 }
-
-// What's left of the holdings, not counting any that the later jobs couldn't use.
-pub fn Resource.useful(self, used: Total, later: Total) -> Amount {
-  if used < @held { Int(min(@held - used, later)) } else { 0 }
-}

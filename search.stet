@@ -8,6 +8,7 @@ part proofs/search
 
 import ./bundle { Amount, Bundle, total_of }
 import ./choice { buys_less, cost_of, is_allowed, is_best, is_choice }
+import ./contest { Contest, Usage, are_for, is_usage }
 import ./draft { Draft, beats, is_pruned, worth_keeping }
 import ./enough { Requirement }
 import ./market {
@@ -17,7 +18,7 @@ import ./offer { Offer, are_valid, is_in_range }
 import ./proofs/ranking {
   describes, dominates, is_no_worse, others_could_use, overlaps, rank, units,
 }
-import ./resource { Resource, Total, Unbounded, charge, fits, is_usage }
+import ./resource { Resource, Total, Unbounded, charge, fits }
 import ./score { Score, most_points, per_cost }
 
 // A bundle for each job, and what they cost. That's none if it's too large.
@@ -144,16 +145,17 @@ fn whole_drafts<K: Key + Copy + Owned>(
     }
   }
 
-  (scarce, most) = market.scarce_for(jobs)
-
-  // The most that the jobs still to come could use of each scarce resource.
-  var later = copy most
+  // A step is for one job, so any of the rest could be among the others. A draft for the jobs so
+  // far has only the later ones to reckon with.
+  with_all = market.contests_among(jobs)
+  var with_later = copy with_all
   var drafts: List<Start<K>> = [
-    Draft { picks: :nothing, used: List.filled(scarce.size, 0), score: Score.zero() },
+    Draft { picks: :nothing, used: Usage.nothing(), score: Score.zero() },
   ]
+  spec scarce = scarce_in(resources, jobs)
   proof ranking.nothing_ranks_0(resources, scarce, drafts[0].picks.items())
   for done, job in jobs {
-    invariant is_the_most(later, resources, scarce, jobs[done..])
+    invariant is_the_most(with_later, resources, scarce, jobs[done..])
     invariant are_starts(drafts, resources, scarce, jobs[..done])
 
     // Dropping drafts hasn't lost the best choice.
@@ -163,24 +165,26 @@ fn whole_drafts<K: Key + Copy + Owned>(
       }
     }
 
-    var steps = steps_for(market, job, scarce)
-    later = less_one_job(later, steps, scarce.size)
-    prove is_the_most(later, resources, scarce, jobs[done + 1..])
+    var steps = steps_for(market, job, with_all)
+    less_one_job(edit with_later, steps)
+    prove is_the_most(with_later, resources, scarce, jobs[done + 1..])
 
     // Of many bundles that use nothing scarce, say, only one has to be tried with every draft.
     spec all_steps = steps
-    if drafts.size > 1 { steps = worth_keeping(steps, scarce, most) }
-    proof pruned_steps_still_cover(steps, all_steps, resources, scarce, most, job)
+    if drafts.size > 1 { steps = worth_keeping(steps, with_all) }
+    proof pruned_steps_still_cover(steps, all_steps, resources, scarce, with_all, job)
 
     spec shorter = drafts
-    drafts = extend_all(market, drafts, steps, scarce, later)
+    drafts = extend_all(market, drafts, steps, with_later)
     proof starts_grow(drafts, shorter, steps, resources, scarce, jobs, done)
     prove every rival: List<Bundle<K>> {
       if is_usable_choice(resources, jobs, rival) and fits(scarce, rival) {
         can_match(drafts, resources, scarce, rival, done + 1)
       }
     } by {
-      still_matches(shorter, steps, drafts, jobs, resources, scarce, most, later, rival, done)
+      still_matches(
+        shorter, steps, drafts, jobs, resources, scarce, with_all, with_later, rival, done,
+      )
     }
   }
 
@@ -191,9 +195,9 @@ fn whole_drafts<K: Key + Copy + Owned>(
 fn steps_for<K: Key + Copy + Owned>(
   market: Market<K>,
   job: Requirement<K>,
-  scarce: [Resource<K>],
+  contests: [Contest<K>],
 ) -> List<Step<K>> {
-  claim result.all(step => step.used.size == scarce.size)
+  spec scarce = contests.map(contest => contest.resource)
   claim are_steps(result, market.resources, scarce, job)
   claim has_each_usable(result, market.resources, job.bundles())
 
@@ -201,35 +205,30 @@ fn steps_for<K: Key + Copy + Owned>(
   for bundle in job.bundles() {
     if not market.can_supply(bundle) { continue }
     proof ranking.a_lone_bundle_shares_nothing(market.resources, scarce, bundle)
-    used = scarce.map(resource => Total(bundle.amount(resource.key)))
+    used = Usage.of(bundle, contests)
     steps.push(Draft { picks: Frozen.of(bundle), used, score: market.score_alone(bundle) })
   }
 
   steps
 }
 
-// Takes the most that any of a job's steps uses away from each amount.
-fn less_one_job<K: Key + Copy + Owned>(
-  take amounts: List<Total>,
-  steps: [Step<K>],
-  count: Size,
-) -> List<Total> {
-  require amounts.size == count, steps.all(step => step.used.size == count)
-  claim result.size == count
-  claim every at, amount in result {
-    amount == (old amounts)[at] or any step in steps { amount >= (old amounts)[at] - step.used[at] }
+// Takes the most that any of a job's steps uses away from what the others could use.
+fn less_one_job<K: Key + Copy + Owned>(edit contests: [Contest<K>], steps: [Step<K>]) {
+  claim every slot, contest in contests {
+    was = (old contests)[slot]
+    identical(contest.resource, was.resource)
+      and (contest.others == was.others
+        or any step in steps { contest.others >= was.others - step.used.at(slot) })
   }
 
-  for at in 0..count {
+  for slot, edit contest in contests {
     var most: Total = 0
-    for step in steps { most = max(most, step.used[at]) }
+    for step in steps { most = max(most, step.used.at(slot)) }
 
     // The difference is never negative, so `max` changes nothing. It's there because a program
     // that imports this package can't use that fact to show that it won't panic.
-    amounts[at] = max(amounts[at] - most, 0)
+    contest.others = max(contest.others - most, 0)
   }
-
-  amounts
 }
 
 // Returns the drafts that are worth keeping after one more job. Only the claims use the market.
@@ -237,13 +236,9 @@ fn extend_all<K: Key + Copy + Owned>(
   market: Market<K>,
   drafts: [Start<K>],
   steps: [Step<K>],
-  scarce: [Resource<K>],
-  later: [Total],
+  later: [Contest<K>],
 ) -> List<Start<K>> {
-  require later.size == scarce.size, drafts.all(draft => draft.used.size == scarce.size)
-  require steps.all(step => step.used.size == scarce.size)
-  claim result.all(draft => draft.used.size == scarce.size)
-
+  spec scarce = later.map(contest => contest.resource)
   spec resources = market.resources
   spec are_right = (every draft in drafts { is_right(draft, resources, scarce) })
     and every step in steps { describes(step, [step.picks.value], resources, scarce) }
@@ -267,14 +262,14 @@ fn extend_all<K: Key + Copy + Owned>(
           and every done in steps[..i] { covers_each(kept, resources, scarce, later, drafts, done) }
       }
 
-      if extended(market, draft, step, scarce) is some(longer) { kept.push(longer) }
+      if extended(market, draft, step, later) is some(longer) { kept.push(longer) }
     }
 
     // Dropping drafts along the way keeps a job with many steps from using much more memory.
     // It takes longer with more scarce resources, so it's done less often.
-    if i == steps.size - 1 or kept.size / settled > 2 + scarce.size {
+    if i == steps.size - 1 or kept.size / settled > 2 + later.size {
       spec before = kept
-      kept = worth_keeping(kept, scarce, later)
+      kept = worth_keeping(kept, later)
       proof pruned_starts_still_cover(kept, before, resources, scarce, later)
       settled = max(settled, kept.size)
     }
@@ -289,11 +284,9 @@ fn extended<K: Key + Copy + Owned>(
   market: Market<K>,
   draft: Start<K>,
   step: Step<K>,
-  scarce: [Resource<K>],
+  contests: [Contest<K>],
 ) -> Start<K>? {
-  require draft.used.size == step.used.size == scarce.size
-  claim if result is some(longer) { longer.used.size == scarce.size }
-
+  spec scarce = contests.map(contest => contest.resource)
   spec resources = market.resources
   spec start = draft.picks.items()
   spec pick = [step.picks.value]
@@ -307,9 +300,8 @@ fn extended<K: Key + Copy + Owned>(
 
   proof ranking.totals_add_up(start, pick)
   proof ranking.ranks_add_up(resources, scarce, start, pick)
-  var used = List<Total>(), total = draft.score.plus(step.score)
-  for at, resource in scarce {
-    invariant used.size == at
+  var used = copy draft.used, total = draft.score.plus(step.score)
+  for at, contest in contests {
     invariant if are_right {
       apart = rank(resources, scarce, start) + rank(resources, scarce, pick)
       is_usage(scarce[..at], used, start + pick)
@@ -317,10 +309,11 @@ fn extended<K: Key + Copy + Owned>(
         and total.value() == min(apart + overlaps(scarce[..at], start, pick), most_points())
     }
 
-    amount = draft.used[at] + step.used[at]
-    if amount > resource.capacity { return none }
-    used.push(amount)
-    total = total.plus(Score.of(resource.price, resource.overlap(draft.used[at], step.used[at])))
+    resource = contest.resource
+    (before, added) = (draft.used.at(at), step.used.at(at))
+    if before + added > resource.capacity { return none }
+    used.set(at, before + added)
+    total = total.plus(Score.of(resource.price, resource.overlap(before, added)))
   }
 
   Draft { picks: :after(Frozen.of(draft.picks), step.picks), used, score: total }

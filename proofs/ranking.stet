@@ -3,12 +3,12 @@
 
 import ../bundle { Bundle, total_of }
 import ../choice { buys_less, is_choice }
-import ../draft { Draft, beats, behind, handicaps }
+import ../contest { Contest, Usage, are_for, is_usage }
+import ../draft { Draft, beats, handicaps }
 import ../enough { Requirement }
 import ../market { is_scarce, is_usable_choice, points_apart, scarce_in, the_rest_add_up }
 import ../resource {
-  Resource, Total, Unbounded, charge, fits, is_listed, is_usage, is_used, unlimited,
-  unused_key_is_not_chosen,
+  Resource, Unbounded, charge, fits, is_listed, is_used, unlimited, unused_key_is_not_chosen,
 }
 import ../score { more_units_score_more, most_points, per_cost, points, points_add_up }
 
@@ -76,26 +76,24 @@ pub spec fn is_no_worse<K: Key + Copy + Owned>(
   fits(scarce, a) and min(rank(resources, scarce, a), most_points()) <= rank(resources, scarce, b)
 }
 
-// Whether the later jobs could use as much as these bundles do.
+// Whether the other jobs could use as much as these bundles do.
 pub spec fn others_could_use<K: Key + Copy + Owned>(
-  scarce: [Resource<K>],
-  later: [Total],
+  contests: [Contest<K>],
   rest: [Bundle<K>],
 ) -> Bool {
-  later.size == scarce.size
-    and every at, resource in scarce { total_of(rest, resource.key) <= later[at] }
+  every contest in contests { total_of(rest, contest.resource.key) <= contest.others }
 }
 
-// Whether starting with a is no worse than starting with b, whatever the later jobs take.
+// Whether starting with a is no worse than starting with b, whatever the other jobs take.
 pub spec fn dominates<K: Key + Copy + Owned>(
   resources: [Resource<K>],
   scarce: [Resource<K>],
-  later: [Total],
+  contests: [Contest<K>],
   a: [Bundle<K>],
   b: [Bundle<K>],
 ) -> Bool {
   every rest: Unbounded<K> {
-    if others_could_use(scarce, later, rest.bundles) and fits(scarce, b + rest.bundles) {
+    if others_could_use(contests, rest.bundles) and fits(scarce, b + rest.bundles) {
       is_no_worse(resources, scarce, a + rest.bundles, b + rest.bundles)
     }
   }
@@ -104,28 +102,28 @@ pub spec fn dominates<K: Key + Copy + Owned>(
 pub proof fn dominating_is_transitive<K: Key + Copy + Owned>(
   resources: [Resource<K>],
   scarce: [Resource<K>],
-  later: [Total],
+  contests: [Contest<K>],
   a: [Bundle<K>],
   b: [Bundle<K>],
   c: [Bundle<K>],
 ) {
-  about dominates(resources, scarce, later, a, b), dominates(resources, scarce, later, b, c)
+  about dominates(resources, scarce, contests, a, b), dominates(resources, scarce, contests, b, c)
 
-  require dominates(resources, scarce, later, a, b), dominates(resources, scarce, later, b, c)
+  require dominates(resources, scarce, contests, a, b), dominates(resources, scarce, contests, b, c)
 
-  claim dominates(resources, scarce, later, a, c)
+  claim dominates(resources, scarce, contests, a, c)
 }
 
 pub proof fn dominating_holds_for<K: Key + Copy + Owned>(
   resources: [Resource<K>],
   scarce: [Resource<K>],
-  later: [Total],
+  contests: [Contest<K>],
   a: [Bundle<K>],
   b: [Bundle<K>],
   rest: [Bundle<K>],
 ) {
-  require dominates(resources, scarce, later, a, b),
-    others_could_use(scarce, later, rest),
+  require dominates(resources, scarce, contests, a, b),
+    others_could_use(contests, rest),
     fits(scarce, b + rest)
   claim is_no_worse(resources, scarce, a + rest, b + rest)
 }
@@ -226,61 +224,62 @@ pub proof fn order_is_ignored<K: Key + Copy + Owned>(
 pub proof fn beating_dominates<K: Key + Copy + Owned, P: Owned>(
   resources: [Resource<K>],
   scarce: [Resource<K>],
-  later: [Total],
+  contests: [Contest<K>],
   winner: Draft<P>,
   loser: Draft<P>,
   a: [Bundle<K>],
   b: [Bundle<K>],
 ) {
   require describes(winner, a, resources, scarce), describes(loser, b, resources, scarce)
-  require beats(winner, loser, scarce, later)
-  claim dominates(resources, scarce, later, a, b)
+  require beats(winner, loser, contests), are_for(contests, scarce)
+  claim dominates(resources, scarce, contests, a, b)
 
   prove every rest: Unbounded<K> {
-    if others_could_use(scarce, later, rest.bundles) and fits(scarce, b + rest.bundles) {
+    if others_could_use(contests, rest.bundles) and fits(scarce, b + rest.bundles) {
       is_no_worse(resources, scarce, a + rest.bundles, b + rest.bundles)
     }
   } by {
     ranks_add_up(resources, scarce, a, rest.bundles)
-    handicaps_bound_the_gap(scarce, later, scarce.size, winner.used, loser.used, a, b, rest.bundles)
+    handicaps_bound_the_gap(
+      scarce, contests, scarce.size, winner.used, loser.used, a, b, rest.bundles,
+    )
   }
 }
 
-// The later jobs can't add more to a's score than to b's, beyond a's handicaps.
+// The other jobs can't add more to a's score than to b's, beyond a's handicaps.
 proof fn handicaps_bound_the_gap<K: Key + Copy + Owned>(
   scarce: [Resource<K>],
-  later: [Total],
+  contests: [Contest<K>],
   count: Int,
-  mine: [Total],
-  theirs: [Total],
+  mine: Usage,
+  theirs: Usage,
   a: [Bundle<K>],
   b: [Bundle<K>],
   rest: [Bundle<K>],
 ) {
-  require others_could_use(scarce, later, rest),
-    is_usage(scarce, mine, a),
-    is_usage(scarce, theirs, b)
-  require 0 <= count <= scarce.size
+  require others_could_use(contests, rest), is_usage(scarce, mine, a), is_usage(scarce, theirs, b)
+  require are_for(contests, scarce), 0 <= count <= scarce.size
   claim overlaps(scarce[..count], a, rest)
-    <= overlaps(scarce[..count], b, rest) + handicaps(mine, theirs, scarce, later, count)
+    <= overlaps(scarce[..count], b, rest) + handicaps(mine, theirs, contests, count)
   decreases count
 
   if count > 0 {
-    handicaps_bound_the_gap(scarce, later, count - 1, mine, theirs, a, b, rest)
-    one_handicap_bounds_the_gap(scarce[count - 1], later[count - 1], a, b, rest)
+    handicaps_bound_the_gap(scarce, contests, count - 1, mine, theirs, a, b, rest)
+    one_handicap_bounds_the_gap(contests[count - 1], a, b, rest)
   }
 }
 
 proof fn one_handicap_bounds_the_gap<K: Key + Copy + Owned>(
-  resource: Resource<K>,
-  later: Int,
+  contest: Contest<K>,
   a: [Bundle<K>],
   b: [Bundle<K>],
   rest: [Bundle<K>],
 ) {
-  require total_of(rest, resource.key) <= later
+  spec resource = contest.resource
 
-  spec gap = behind(resource, total_of(a, resource.key), total_of(b, resource.key), later)
+  require total_of(rest, resource.key) <= contest.others
+
+  spec gap = contest.behind(total_of(a, resource.key), total_of(b, resource.key))
   claim for_overlap(resource, a, rest)
     <= for_overlap(resource, b, rest) + points(resource.price, gap)
 

@@ -32,16 +32,6 @@ pub spec fn charge<K: Key + Copy + Owned>(resources: [Resource<K>], choice: [Bun
   resources.sum(resource => resource.price * resource.bought_for(choice))
 }
 
-// Whether this is how much a choice uses of each resource.
-pub spec fn is_usage<K: Key + Copy + Owned>(
-  resources: [Resource<K>],
-  used: [Total],
-  choice: [Bundle<K>],
-) -> Bool {
-  used.size == resources.size
-    and every at, resource in resources { used[at] == total_of(choice, resource.key) }
-}
-
 pub spec fn is_used<K: Key + Copy + Owned>(jobs: [Requirement<K>], key: K) -> Bool {
   any job in jobs {
     any bundle in job.bundles() { bundle.amounts.has(key) }

@@ -31,13 +31,14 @@ spec fn is_as_cheap<K: Key + Copy + Owned>(
 
 // Whether these jobs couldn't use more than this of any scarce resource.
 spec fn is_the_most<K: Key + Copy + Owned>(
-  amounts: [Total],
+  contests: [Contest<K>],
   resources: [Resource<K>],
   scarce: [Resource<K>],
   jobs: [Requirement<K>],
 ) -> Bool {
-  amounts.size == scarce.size
-    and every at, resource in scarce { amounts[at] >= most_over(resources, jobs, resource.key) }
+  are_for(contests, scarce) and every contest in contests {
+    contest.others >= most_over(resources, jobs, contest.resource.key)
+  }
 }
 
 // Whether a draft's picks are within the capacities, and its other fields agree with them.
@@ -90,7 +91,7 @@ spec fn covers_job<K: Key + Copy + Owned>(
   steps: [Step<K>],
   resources: [Resource<K>],
   scarce: [Resource<K>],
-  most: [Total],
+  most: [Contest<K>],
   job: Requirement<K>,
 ) -> Bool {
   every bundle in job.bundles() {
@@ -131,7 +132,7 @@ spec fn covers<K: Key + Copy + Owned>(
   drafts: [Start<K>],
   resources: [Resource<K>],
   scarce: [Resource<K>],
-  later: [Total],
+  later: [Contest<K>],
   start: [Bundle<K>],
 ) -> Bool {
   any draft in drafts {
@@ -144,7 +145,7 @@ spec fn covers_each<K: Key + Copy + Owned>(
   drafts: [Start<K>],
   resources: [Resource<K>],
   scarce: [Resource<K>],
-  later: [Total],
+  later: [Contest<K>],
   shorter: [Start<K>],
   step: Step<K>,
 ) -> Bool {
@@ -190,16 +191,17 @@ proof fn pruned_steps_still_cover<K: Key + Copy + Owned>(
   given: [Step<K>],
   resources: [Resource<K>],
   scarce: [Resource<K>],
-  most: [Total],
+  most: [Contest<K>],
   job: Requirement<K>,
 ) {
-  require identical(kept, given) or is_pruned(kept, given, scarce, most)
+  require identical(kept, given) or is_pruned(kept, given, most)
+  require are_for(most, scarce)
   require are_steps(given, resources, scarce, job), has_each_usable(given, resources, job.bundles())
   claim are_steps(kept, resources, scarce, job) and covers_job(kept, resources, scarce, most, job)
 
   prove every winner in kept {
     every loser in given {
-      if beats(winner, loser, scarce, most) {
+      if beats(winner, loser, most) {
         dominates(resources, scarce, most, [winner.picks.value], [loser.picks.value])
       }
     }
@@ -221,9 +223,9 @@ proof fn pruned_starts_still_cover<K: Key + Copy + Owned>(
   given: [Start<K>],
   resources: [Resource<K>],
   scarce: [Resource<K>],
-  later: [Total],
+  later: [Contest<K>],
 ) {
-  require is_pruned(kept, given, scarce, later)
+  require is_pruned(kept, given, later), are_for(later, scarce)
 
   spec are_right = every draft in given { is_right(draft, resources, scarce) }
   claim every start: Unbounded<K> {
@@ -234,7 +236,7 @@ proof fn pruned_starts_still_cover<K: Key + Copy + Owned>(
 
   prove every winner in kept {
     every loser in given {
-      if are_right and beats(winner, loser, scarce, later) {
+      if are_right and beats(winner, loser, later) {
         dominates(resources, scarce, later, winner.picks.items(), loser.picks.items())
       }
     }
@@ -273,8 +275,8 @@ proof fn still_matches<K: Key + Copy + Owned>(
   jobs: [Requirement<K>],
   resources: [Resource<K>],
   scarce: [Resource<K>],
-  most: [Total],
-  later: [Total],
+  most: [Contest<K>],
+  later: [Contest<K>],
   rival: [Bundle<K>],
   done: Int,
 ) {
@@ -322,8 +324,8 @@ proof fn the_other_jobs_are_within<K: Key + Copy + Owned>(
   jobs: [Requirement<K>],
   resources: [Resource<K>],
   scarce: [Resource<K>],
-  most: [Total],
-  later: [Total],
+  most: [Contest<K>],
+  later: [Contest<K>],
   start: [Bundle<K>],
   rest: [Bundle<K>],
   done: Int,
@@ -333,10 +335,11 @@ proof fn the_other_jobs_are_within<K: Key + Copy + Owned>(
     is_usable_choice(resources, jobs[done + 1..], rest)
   require is_the_most(most, resources, scarce, jobs),
     is_the_most(later, resources, scarce, jobs[done + 1..])
-  claim others_could_use(scarce, later, rest) and others_could_use(scarce, most, start + rest)
+  claim others_could_use(later, rest) and others_could_use(most, start + rest)
 
   prove every at, resource in scarce {
-    total_of(rest, resource.key) <= later[at] and total_of(start + rest, resource.key) <= most[at]
+    total_of(rest, resource.key) <= later[at].others
+      and total_of(start + rest, resource.key) <= most[at].others
   } by {
     within_the_most(resources, jobs[..done], start, resource.key)
   }
