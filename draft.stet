@@ -49,8 +49,8 @@ fn compare_all<K: Key + Copy + Owned, P: Owned>(
   for done, draft in take drafts {
     invariant is_pruned(kept, (old drafts)[..done], contests)
 
-    if kept.any(other => other.stays_within(draft.score, draft, contests)) { continue }
-    kept.retain(other => not draft.stays_within(other.score, other, contests))
+    if kept.any(other => other.is_as_good_as(draft, contests)) { continue }
+    kept.retain(other => not draft.is_as_good_as(other, contests))
     proof beats_itself(draft, contests)
     kept.push(draft)
   }
@@ -101,7 +101,7 @@ fn sweep<K: Key + Copy + Owned, P: Owned>(
     // Which drafts are rivals doesn't matter here, since one is only dropped for one that's kept.
     invariant is_pruned(kept, (old drafts)[..done], contests)
 
-    if rivals.any(at => kept[at].stays_within(draft.score, draft, contests)) { continue }
+    if rivals.any(at => kept[at].is_as_good_as(draft, contests)) { continue }
     rivals.retain(at => not draft.replaces(kept[at], contests, axis))
     proof beats_itself(draft, contests)
     rivals.push(kept.size)
@@ -111,8 +111,32 @@ fn sweep<K: Key + Copy + Owned, P: Owned>(
   kept
 }
 
+// Whether this draft's score is no higher than the other's, even with all its handicaps.
+inline fn Draft.is_as_good_as<Picks: Owned, K: Key + Copy + Owned>(
+  self,
+  other: Draft<Picks>,
+  contests: [Contest<K>],
+) -> Bool {
+  claim if result { beats(self, other, contests) }
+
+  var worst = @score
+  if worst.exceeds(other.score) { return false }
+  for slot, contest in contests {
+    invariant worst.value()
+      == min(@score.value() + handicaps(@used, other.used, contests, slot), most_points())
+    invariant every i in 0..slot { contests[i].has_room(@used.at(i), other.used.at(i)) }
+
+    (mine, theirs) = (@used.at(slot), other.used.at(slot))
+    if mine <= theirs { continue }
+    worst = worst.plus(contest.handicap(mine, theirs) else return false)
+    if worst.exceeds(other.score) { return false }
+  }
+
+  true
+}
+
 // Whether this draft is as good as all that the other is, of those that are further along the axis.
-// A wrong answer would only slow the search.
+// So on the axis, it's the other that has the handicap. A wrong answer would only slow the search.
 fn Draft.replaces<Picks: Owned, K: Key + Copy + Owned>(
   self,
   other: Draft<Picks>,
@@ -122,32 +146,13 @@ fn Draft.replaces<Picks: Owned, K: Key + Copy + Owned>(
   require axis < contests.size
 
   extra = contests[axis].handicap(other.used.at(axis), @used.at(axis)) else return true
-  @stays_within(other.score.plus(extra), other, contests, ignored: axis)
-}
-
-// Whether this draft's score is within the bound, even with its handicaps against the other.
-inline fn Draft.stays_within<Picks: Owned, K: Key + Copy + Owned>(
-  self,
-  bound: Score,
-  other: Draft<Picks>,
-  contests: [Contest<K>],
-  ignored: Size? = none,
-) -> Bool {
-  claim if result and ignored is none and bound.value() == other.score.value() {
-    beats(self, other, contests)
-  }
-
+  bound = other.score.plus(extra)
   var worst = @score
   if worst.exceeds(bound) { return false }
   for slot, contest in contests {
-    invariant if ignored is none {
-      worst.value()
-          == min(@score.value() + handicaps(@used, other.used, contests, slot), most_points())
-        and every i in 0..slot { contests[i].has_room(@used.at(i), other.used.at(i)) }
-    }
-
-    if slot == ignored or @used.at(slot) <= other.used.at(slot) { continue }
-    worst = worst.plus(contest.handicap(@used.at(slot), other.used.at(slot)) else return false)
+    (mine, theirs) = (@used.at(slot), other.used.at(slot))
+    if slot == axis or mine <= theirs { continue }
+    worst = worst.plus(contest.handicap(mine, theirs) else return false)
     if worst.exceeds(bound) { return false }
   }
 

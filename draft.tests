@@ -49,11 +49,9 @@ test "sweeping keeps just what comparing every pair would" (seed: u64) {
   })
 
   kept = worth_keeping(drafts, contests)
-  for given in drafts {
-    expect kept.any(one => one.stays_within(given.score, given, contests))
-  }
+  for given in drafts { expect kept.any(one => one.is_as_good_as(given, contests)) }
 
   for given in kept {
-    expect kept.count(one => one.stays_within(given.score, given, contests)) == 1
+    expect kept.count(one => one.is_as_good_as(given, contests)) == 1
   }
 }
