@@ -9,7 +9,7 @@ part proofs/search
 import ./bundle { Amount, Bundle, total_of }
 import ./choice { buys_less, cost_of, is_allowed, is_best, is_choice }
 import ./contest { Contest, Usage, are_for, is_usage }
-import ./draft { Draft, beats, is_pruned, worth_keeping }
+import ./draft { Draft, beats, beats_itself, is_pruned, worth_keeping }
 import ./enough { Requirement }
 import ./market {
   Market, is_scarce, is_usable, is_usable_choice, most_in, most_over, scarce_in, within_the_most,
@@ -19,7 +19,7 @@ import ./proofs/ranking {
   describes, dominates, is_no_worse, others_could_use, overlaps, rank, units,
 }
 import ./resource { Resource, Total, Unbounded, charge, fits }
-import ./score { Score, most_points, per_cost }
+import ./score { Score, most_points, per_cost, points }
 
 // A bundle for each job, and what they cost. That's none if it's too large.
 pub data Choice<K: Key + Copy + Owned> { bundles: List<Bundle<K>>, cost: Amount? }
@@ -30,6 +30,10 @@ type Picks<K: Key + Copy + Owned> = nothing | after(Frozen<Picks<K>>, Frozen<Bun
 // A draft for the jobs so far, and one for a single job.
 type Start<K: Key + Copy + Owned> = Draft<Picks<K>>
 type Step<K: Key + Copy + Owned> = Draft<Frozen<Bundle<K>>>
+
+// Pruning takes time even if it drops nothing, and this many drafts take little memory. So a job
+// has to make several times as many before they're pruned partway through it.
+const too_few_to_prune_early = 1000
 
 // Returns none if no choice is within the offers, which have to be valid.
 pub fn best_choice<K: Key + Copy + Owned>(
@@ -175,8 +179,8 @@ fn whole_drafts<K: Key + Copy + Owned>(
     proof pruned_steps_still_cover(steps, all_steps, resources, scarce, with_all, job)
 
     spec shorter = drafts
-    drafts = extend_all(market, drafts, steps, with_later)
-    proof starts_grow(drafts, shorter, steps, resources, scarce, jobs, done)
+    drafts = extend_all(drafts, steps, with_later)
+    proof starts_grow(drafts, shorter, steps, resources, scarce, with_later, jobs, done)
     prove every rival: List<Bundle<K>> {
       if is_usable_choice(resources, jobs, rival) and fits(scarce, rival) {
         can_match(drafts, resources, scarce, rival, done + 1)
@@ -231,46 +235,36 @@ fn less_one_job<K: Key + Copy + Owned>(edit contests: [Contest<K>], steps: [Step
   }
 }
 
-// Returns the drafts that are worth keeping after one more job. Only the claims use the market.
+// Returns the drafts that are worth keeping after one more job.
 fn extend_all<K: Key + Copy + Owned>(
-  market: Market<K>,
   drafts: [Start<K>],
   steps: [Step<K>],
-  later: [Contest<K>],
+  contests: [Contest<K>],
 ) -> List<Start<K>> {
-  spec scarce = later.map(contest => contest.resource)
-  spec resources = market.resources
-  spec are_right = (every draft in drafts { is_right(draft, resources, scarce) })
-    and every step in steps { describes(step, [step.picks.value], resources, scarce) }
-  claim if are_right {
-    are_extensions(result, drafts, steps, resources, scarce)
-      and every step in steps { covers_each(result, resources, scarce, later, drafts, step) }
-  }
+  claim are_extensions(result, drafts, steps, contests)
+  claim every step in steps { beats_each_extension(result, drafts, step, contests) }
 
-  var kept = List<Start<K>>(), settled = max(drafts.size, 1000)
+  var kept = List<Start<K>>(), settled = max(drafts.size, too_few_to_prune_early)
   for i, step in steps {
-    // Each extension that fits was kept, or is dominated by one that was.
-    invariant if are_right {
-      are_extensions(kept, drafts, steps, resources, scarce)
-        and every done in steps[..i] { covers_each(kept, resources, scarce, later, drafts, done) }
-    }
+    invariant are_extensions(kept, drafts, steps, contests)
+    invariant every done in steps[..i] { beats_each_extension(kept, drafts, done, contests) }
 
     for j, draft in drafts {
-      invariant if are_right {
-        are_extensions(kept, drafts, steps, resources, scarce)
-          and covers_each(kept, resources, scarce, later, drafts[..j], step)
-          and every done in steps[..i] { covers_each(kept, resources, scarce, later, drafts, done) }
-      }
+      invariant are_extensions(kept, drafts, steps, contests)
+      invariant every done in steps[..i] { beats_each_extension(kept, drafts, done, contests) }
+      invariant beats_each_extension(kept, drafts[..j], step, contests)
 
-      if extended(market, draft, step, later) is some(longer) { kept.push(longer) }
+      longer = extended(draft, step, contests) else continue
+      proof beats_itself(longer, contests)
+      kept.push(longer)
     }
 
     // Dropping drafts along the way keeps a job with many steps from using much more memory.
     // It takes longer with more scarce resources, so it's done less often.
-    if i == steps.size - 1 or kept.size / settled > 2 + later.size {
+    if i == steps.size - 1 or kept.size / settled > 2 + contests.size {
       spec before = kept
-      kept = worth_keeping(kept, later)
-      proof pruned_starts_still_cover(kept, before, resources, scarce, later)
+      kept = worth_keeping(kept, contests)
+      proof pruning_still_beats(kept, before, contests)
       settled = max(settled, kept.size)
     }
   }
@@ -278,45 +272,28 @@ fn extend_all<K: Key + Copy + Owned>(
   kept
 }
 
-// Returns none if the two together would need more than is held and for sale. Only the claims use
-// the market.
+// Returns none if the two together would need more than is held and for sale.
 fn extended<K: Key + Copy + Owned>(
-  market: Market<K>,
   draft: Start<K>,
   step: Step<K>,
   contests: [Contest<K>],
 ) -> Start<K>? {
-  spec scarce = contests.map(contest => contest.resource)
-  spec resources = market.resources
-  spec start = draft.picks.items()
-  spec pick = [step.picks.value]
-  spec are_right =
-    describes(draft, start, resources, scarce) and describes(step, pick, resources, scarce)
-  claim if are_right { (result is not none) == fits(scarce, start + pick) }
-  claim if are_right and result is some(longer) {
-    identical(longer.picks.items(), start + pick)
-      and describes(longer, start + pick, resources, scarce)
-  }
+  claim (result is not none) == can_extend(draft, step, contests)
+  claim if result is some(longer) { is_extension(longer, draft, step, contests) }
 
-  proof ranking.totals_add_up(start, pick)
-  proof ranking.ranks_add_up(resources, scarce, start, pick)
-  var used = copy draft.used, total = draft.score.plus(step.score)
-  for at, contest in contests {
-    invariant if are_right {
-      apart = rank(resources, scarce, start) + rank(resources, scarce, pick)
-      is_usage(scarce[..at], used, start + pick)
-        and fits(scarce[..at], start + pick)
-        and total.value() == min(apart + overlaps(scarce[..at], start, pick), most_points())
-    }
+  var used = copy draft.used, score = draft.score.plus(step.score)
+  for slot, contest in contests {
+    invariant can_extend(draft, step, contests[..slot])
+    invariant adds_up(used, score, draft, step, contests, slot)
 
     resource = contest.resource
-    (before, added) = (draft.used.at(at), step.used.at(at))
+    (before, added) = (draft.used.at(slot), step.used.at(slot))
     if before + added > resource.capacity { return none }
-    used.set(at, before + added)
-    total = total.plus(Score.of(resource.price, resource.overlap(before, added)))
+    used.set(slot, before + added)
+    score = score.plus(Score.of(resource.price, resource.overlap(before, added)))
   }
 
-  Draft { picks: :after(Frozen.of(draft.picks), step.picks), used, score: total }
+  Draft { picks: :after(Frozen.of(draft.picks), step.picks), used, score }
 }
 
 fn Picks.list(self) -> List<Bundle<K>> {

@@ -42,7 +42,10 @@ pub spec fn handicaps<K: Key + Copy + Owned>(
     + points(contests[slot].resource.price, contests[slot].behind(mine.at(slot), theirs.at(slot)))
 }
 
-proof fn beats_itself<K: Key + Copy + Owned, P: Owned>(draft: Draft<P>, contests: [Contest<K>]) {
+pub proof fn beats_itself<K: Key + Copy + Owned, P: Owned>(
+  draft: Draft<P>,
+  contests: [Contest<K>],
+) {
   claim beats(draft, draft, contests)
 }
 
@@ -64,7 +67,7 @@ proof fn handicaps_chain<K: Key + Copy + Owned>(
   }
 }
 
-proof fn beating_is_transitive<K: Key + Copy + Owned, P: Owned>(
+pub proof fn beating_is_transitive<K: Key + Copy + Owned, P: Owned>(
   a: Draft<P>,
   b: Draft<P>,
   c: Draft<P>,

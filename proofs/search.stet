@@ -103,26 +103,92 @@ spec fn covers_job<K: Key + Copy + Owned>(
   }
 }
 
-spec fn are_extensions<K: Key + Copy + Owned>(
-  longer: [Start<K>],
-  drafts: [Start<K>],
-  steps: [Step<K>],
-  resources: [Resource<K>],
-  scarce: [Resource<K>],
+// Whether a draft and a step together are within every capacity.
+spec fn can_extend<K: Key + Copy + Owned>(
+  draft: Start<K>,
+  step: Step<K>,
+  contests: [Contest<K>],
 ) -> Bool {
-  every extension in longer {
-    is_right(extension, resources, scarce) and extends_one(extension, drafts, steps)
+  every slot, contest in contests {
+    draft.used.at(slot) + step.used.at(slot) <= contest.resource.capacity
   }
 }
 
-spec fn extends_one<K: Key + Copy + Owned>(
+// The score for the holdings that both count on, over the first few contests.
+spec fn points_for_both<K: Key + Copy + Owned>(
+  first: Usage,
+  second: Usage,
+  contests: [Contest<K>],
+  count: Int,
+) -> Int {
+  claim result >= 0
+
+  if count <= 0 or count > contests.size { return 0 }
+  slot = count - 1
+  resource = contests[slot].resource
+  points_for_both(first, second, contests, slot)
+    + points(resource.price, resource.counted_twice(first.at(slot), second.at(slot)))
+}
+
+// Whether these are the amounts and the score of the two together, over the first few contests.
+spec fn adds_up<K: Key + Copy + Owned>(
+  used: Usage,
+  score: Score,
+  draft: Start<K>,
+  step: Step<K>,
+  contests: [Contest<K>],
+  count: Int,
+) -> Bool {
+  shared = points_for_both(draft.used, step.used, contests, count)
+  score.value() == min(draft.score.value() + step.score.value() + shared, most_points())
+    and every slot in 0..count { used.at(slot) == draft.used.at(slot) + step.used.at(slot) }
+}
+
+spec fn is_extension<K: Key + Copy + Owned>(
   longer: Start<K>,
+  draft: Start<K>,
+  step: Step<K>,
+  contests: [Contest<K>],
+) -> Bool {
+  identical(longer.picks.items(), draft.picks.items() + [step.picks.value])
+    and adds_up(longer.used, longer.score, draft, step, contests, contests.size)
+}
+
+spec fn are_extensions<K: Key + Copy + Owned>(
+  kept: [Start<K>],
   drafts: [Start<K>],
   steps: [Step<K>],
+  contests: [Contest<K>],
 ) -> Bool {
-  any draft in drafts {
-    any step in steps {
-      identical(longer.picks.items(), draft.picks.items() + [step.picks.value])
+  every longer in kept {
+    any draft in drafts {
+      any step in steps {
+        can_extend(draft, step, contests) and is_extension(longer, draft, step, contests)
+      }
+    }
+  }
+}
+
+spec fn is_beaten<K: Key + Copy + Owned>(
+  loser: Start<K>,
+  kept: [Start<K>],
+  contests: [Contest<K>],
+) -> Bool {
+  any winner in kept { beats(winner, loser, contests) }
+}
+
+// Whether each way to extend a draft with this step was kept, or is beaten by one that was.
+spec fn beats_each_extension<K: Key + Copy + Owned>(
+  kept: [Start<K>],
+  drafts: [Start<K>],
+  step: Step<K>,
+  contests: [Contest<K>],
+) -> Bool {
+  every draft in drafts {
+    if can_extend(draft, step, contests) {
+      any longer: Start<K> {
+        is_extension(longer, draft, step, contests) and is_beaten(longer, kept, contests)
+      }
     }
   }
 }
@@ -218,37 +284,90 @@ proof fn pruned_steps_still_cover<K: Key + Copy + Owned>(
   }
 }
 
-proof fn pruned_starts_still_cover<K: Key + Copy + Owned>(
+proof fn pruning_still_beats<K: Key + Copy + Owned>(
   kept: [Start<K>],
   given: [Start<K>],
+  contests: [Contest<K>],
+) {
+  require is_pruned(kept, given, contests)
+  claim every loser: Start<K> {
+    if is_beaten(loser, given, contests) { is_beaten(loser, kept, contests) }
+  }
+}
+
+proof fn both_count_on_the_overlaps<K: Key + Copy + Owned>(
+  first: Usage,
+  second: Usage,
+  a: [Bundle<K>],
+  b: [Bundle<K>],
+  scarce: [Resource<K>],
+  contests: [Contest<K>],
+  count: Int,
+) {
+  require are_for(contests, scarce), 0 <= count <= scarce.size
+  require is_usage(scarce, first, a), is_usage(scarce, second, b)
+  claim points_for_both(first, second, contests, count) == overlaps(scarce[..count], a, b)
+  decreases count
+
+  if count > 0 {
+    both_count_on_the_overlaps(first, second, a, b, scarce, contests, count - 1)
+  }
+}
+
+// Adding up two drafts' amounts and scores gives those of all their bundles.
+proof fn an_extension_is_right<K: Key + Copy + Owned>(
+  draft: Start<K>,
+  step: Step<K>,
   resources: [Resource<K>],
   scarce: [Resource<K>],
-  later: [Contest<K>],
+  contests: [Contest<K>],
 ) {
-  require is_pruned(kept, given, later), are_for(later, scarce)
+  spec start = draft.picks.items()
+  spec pick = [step.picks.value]
 
-  spec are_right = every draft in given { is_right(draft, resources, scarce) }
-  claim every start: Unbounded<K> {
-    if are_right and covers(given, resources, scarce, later, start.bundles) {
-      covers(kept, resources, scarce, later, start.bundles)
+  require are_for(contests, scarce)
+  require describes(draft, start, resources, scarce), describes(step, pick, resources, scarce)
+
+  claim can_extend(draft, step, contests) == fits(scarce, start + pick)
+  claim every longer: Start<K> {
+    if is_extension(longer, draft, step, contests) {
+      describes(longer, start + pick, resources, scarce)
     }
   }
 
-  prove every winner in kept {
-    every loser in given {
-      if are_right and beats(winner, loser, later) {
-        dominates(resources, scarce, later, winner.picks.items(), loser.picks.items())
-      }
+  ranking.totals_add_up(start, pick)
+  ranking.ranks_add_up(resources, scarce, start, pick)
+  both_count_on_the_overlaps(draft.used, step.used, start, pick, scarce, contests, scarce.size)
+}
+
+proof fn what_is_beaten_is_covered<K: Key + Copy + Owned>(
+  kept: [Start<K>],
+  draft: Start<K>,
+  step: Step<K>,
+  resources: [Resource<K>],
+  scarce: [Resource<K>],
+  contests: [Contest<K>],
+) {
+  spec both = draft.picks.items() + [step.picks.value]
+
+  require are_for(contests, scarce), every winner in kept { is_right(winner, resources, scarce) }
+  require is_right(draft, resources, scarce), describes(step, [step.picks.value], resources, scarce)
+
+  claim every longer: Start<K> {
+    if is_extension(longer, draft, step, contests) and is_beaten(longer, kept, contests) {
+      covers(kept, resources, scarce, contests, both)
     }
   } by {
+    an_extension_is_right(draft, step, resources, scarce, contests)
+    winner = kept.first_where(each => beats(each, longer, contests)) else never
     ranking.beating_dominates(
       resources,
       scarce,
-      later,
+      contests,
       winner,
-      loser,
+      longer,
       winner.picks.items(),
-      loser.picks.items(),
+      both,
     )
   }
 }
@@ -259,13 +378,40 @@ proof fn starts_grow<K: Key + Copy + Owned>(
   steps: [Step<K>],
   resources: [Resource<K>],
   scarce: [Resource<K>],
+  later: [Contest<K>],
   jobs: [Requirement<K>],
   done: Int,
 ) {
   require 0 <= done < jobs.size, are_starts(shorter, resources, scarce, jobs[..done])
-  require are_steps(steps, resources, scarce, jobs[done]),
-    are_extensions(longer, shorter, steps, resources, scarce)
+  require are_steps(steps, resources, scarce, jobs[done]), are_for(later, scarce)
+  require are_extensions(longer, shorter, steps, later)
+  require every step in steps { beats_each_extension(longer, shorter, step, later) }
   claim are_starts(longer, resources, scarce, jobs[..done + 1])
+  claim every step in steps { covers_each(longer, resources, scarce, later, shorter, step) }
+
+  prove every step in steps {
+    every draft in shorter {
+      can_extend(draft, step, later) == fits(scarce, draft.picks.items() + [step.picks.value])
+        and every extension in longer {
+          if is_extension(extension, draft, step, later) {
+            describes(extension, extension.picks.items(), resources, scarce)
+          }
+        }
+    }
+  } by {
+    an_extension_is_right(draft, step, resources, scarce, later)
+  }
+
+  prove every extension in longer { is_right(extension, resources, scarce) }
+  prove every step in steps {
+    every draft in shorter {
+      if can_extend(draft, step, later) {
+        covers(longer, resources, scarce, later, draft.picks.items() + [step.picks.value])
+      }
+    }
+  } by {
+    what_is_beaten_is_covered(longer, draft, step, resources, scarce, later)
+  }
 }
 
 proof fn still_matches<K: Key + Copy + Owned>(
