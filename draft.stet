@@ -137,7 +137,7 @@ inline fn Draft.is_as_good_as<Picks: Owned, K: Key + Copy + Owned>(
 
 // Whether this draft is as good as all that the other is, of those that are further along the axis.
 // So on the axis, it's the other that has the handicap. A wrong answer would only slow the search.
-fn Draft.replaces<Picks: Owned, K: Key + Copy + Owned>(
+inline fn Draft.replaces<Picks: Owned, K: Key + Copy + Owned>(
   self,
   other: Draft<Picks>,
   contests: [Contest<K>],

@@ -93,6 +93,23 @@ pub fn Market.contests_among(self, jobs: [Requirement<K>]) -> List<Contest<K>> {
   contests
 }
 
+// Takes the most that a job could use away from what the other jobs could.
+pub fn Market.leave_out(self, job: Requirement<K>, edit contests: [Contest<K>]) {
+  claim every slot, contest in contests {
+    was = (old contests)[slot]
+    identical(contest.resource, was.resource)
+      and contest.others >= was.others - most_in(@resources, job.bundles(), was.resource.key)
+  }
+
+  if contests.is_empty() { return }
+  peaks = @peaks_of(job)
+  for edit contest in contests {
+    // The difference is never negative, so `max` changes nothing. It's there because a program
+    // that imports this package can't use that fact to show that it won't panic.
+    contest.others = max(contest.others - (peaks.get(contest.resource.key) else 0), 0)
+  }
+}
+
 fn Market.demands_of(self, jobs: [Requirement<K>]) -> Map<K, Demand> {
   claim every key: K {
     is_demand(result.get(key) else Demand {}, @resources, jobs, key)
@@ -128,13 +145,13 @@ fn Market.demands_of(self, jobs: [Requirement<K>]) -> Map<K, Demand> {
   demands
 }
 
-// The most that a job could use of each of its keys.
-fn Market.peaks_of(self, job: Requirement<K>) -> Map<K, Amount> {
+// The most that a job could use of each of its keys. They're borrowed, which is much quicker.
+fn Market.peaks_of(self, job: Requirement<K>) -> Map<read K, Amount> {
   claim every key: K {
     (result.get(key) else 0) == most_in(@resources, job.bundles(), key)
   }
 
-  var peaks = Map<K, Amount>()
+  var peaks = Map<read K, Amount>()
   for at, bundle in job.bundles() {
     invariant every key: K {
       (peaks.get(key) else 0) == most_in(@resources, job.bundles()[..at], key)

@@ -1,4 +1,4 @@
-import ./test/helpers/samples { Need, Stock, offer, one }
+import ./test/helpers/samples { Need, Stock, offer, one, stock }
 
 // Two jobs that could use 7 of x between them.
 fn two_jobs() -> List<Need> {
@@ -22,6 +22,16 @@ test "a key is scarce if the jobs could need more than is held, or held and for 
   expect scarce_keys(two_jobs(), one("x", 6), [offer("x", 1), offer("y", 1)]) == ["x"]
   expect scarce_keys(two_jobs(), Stock.empty(), [offer("x", 1, 6), offer("y", 1)]) == ["x"]
   contests = Market.of(two_jobs(), one("x", 6), [offer("y", 1)]).contests_among(two_jobs())
+  expect contests.map(contest => contest.others) == [7]
+}
+
+test "leaving a job out takes away the most that its usable bundles need" {
+  jobs = [Need.any_of([one("x", 9), stock([("x", 2), ("y", 1)]), stock([("x", 3), ("z", 1)])])]
+    + two_jobs()
+  market = Market.of(jobs, one("x", 6), [offer("y", 1), offer("z", 1)])
+  var contests = market.contests_among(jobs)
+  expect contests.map(contest => contest.others) == [10]
+  market.leave_out(jobs[0], edit contests)
   expect contests.map(contest => contest.others) == [7]
 }
 

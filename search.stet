@@ -169,9 +169,10 @@ fn whole_drafts<K: Key + Copy + Owned>(
       }
     }
 
-    var steps = steps_for(market, job, with_all)
-    less_one_job(edit with_later, steps)
+    market.leave_out(job, edit with_later)
     prove is_the_most(with_later, resources, scarce, jobs[done + 1..])
+
+    var steps = steps_for(market, job, with_all)
 
     // Of many bundles that use nothing scarce, say, only one has to be tried with every draft.
     spec all_steps = steps
@@ -214,25 +215,6 @@ fn steps_for<K: Key + Copy + Owned>(
   }
 
   steps
-}
-
-// Takes the most that any of a job's steps uses away from what the others could use.
-fn less_one_job<K: Key + Copy + Owned>(edit contests: [Contest<K>], steps: [Step<K>]) {
-  claim every slot, contest in contests {
-    was = (old contests)[slot]
-    identical(contest.resource, was.resource)
-      and (contest.others == was.others
-        or any step in steps { contest.others >= was.others - step.used.at(slot) })
-  }
-
-  for slot, edit contest in contests {
-    var most: Total = 0
-    for step in steps { most = max(most, step.used.at(slot)) }
-
-    // The difference is never negative, so `max` changes nothing. It's there because a program
-    // that imports this package can't use that fact to show that it won't panic.
-    contest.others = max(contest.others - most, 0)
-  }
 }
 
 // Returns the drafts that are worth keeping after one more job.
