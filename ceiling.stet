@@ -133,42 +133,21 @@ fn rule_out<K: Key + Copy + Owned>(
   var lowered = List<Ceiling<K>>()
   for key, amount in bundle.amounts {
     invariant if are_distinct_maximums(ceilings) {
-      are_distinct_maximums(lowered)
-        and (every low in lowered {
-          is_new(low, ceilings, bundle) and any done, _ in bundle.amounts {
-            not _rest.has(done) and is_just_short(low, bundle, done)
-          }
-        })
-        and every done, _ in bundle.amounts {
-          _rest.has(done) or has_each_way(lowered, ceilings, bundle, done)
-        }
+      has_ways_apart_from(_rest, lowered, ceilings, bundle)
     }
 
     // Nothing falls short of 0. Bundle claims not to store one, but a program that imports this
     // package can't use that claim to prove that the limit is an Amount.
     if amount > 0 {
       more = lowered_at(ceilings, too_high, key, amount - 1, edit clues)
-      prove if are_distinct_maximums(ceilings) {
-        are_distinct_maximums(lowered + more)
-          and has_each_way(more, ceilings, bundle, key)
-          and every low in more {
-            is_new(low, ceilings, bundle) and is_just_short(low, bundle, key)
-          }
-      } by {
-        each_way_is_kept(more, ceilings, too_high, bundle, key)
-        different_keys_do_not_clash(lowered, more, bundle, key)
-      }
-
+      proof one_more_key(lowered, more, ceilings, too_high, bundle, key)
       lowered.append(more)
     }
   }
 
   spec before = ceilings
   ceilings.retain(ceiling => not ceiling.allows(bundle))
-  prove if are_distinct_maximums(before) { is_ruled_out(ceilings + lowered, before, bundle) } by {
-    nothing_is_lost(before, ceilings, lowered, bundle)
-  }
-
+  proof every_key_is_done(before, ceilings, lowered, bundle)
   ceilings.append(lowered)
 }
 
@@ -202,10 +181,7 @@ fn lowered_at<K: Key + Copy + Owned>(
 
     low = ceilings[at].lowered(key, limit)
     if has_higher(ceilings, rivals, at, low, edit clues) { continue }
-    prove if can_lower { is_only_under(low, ceilings, at) } by {
-      only_a_rival_could_cover(ceilings, rivals, at, low, key, limit, top)
-    }
-
+    proof only_a_rival_could_cover(ceilings, rivals, at, low, key, limit, top)
     lowered.push(low)
   }
 

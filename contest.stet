@@ -7,7 +7,7 @@ import ./resource { Resource, Total }
 import ./score { Score, most_points, points }
 
 // A scarce resource, and the most that the other jobs could use of it. Those are all the jobs that
-// the drafts being compared have no bundle for.
+// the drafts being compared have no bundle for. If it's too high, that only keeps more drafts.
 pub data Contest<K: Owned> { resource: Resource<K>, others: Total }
 
 // How much some jobs use of each scarce resource, by the position of its contest. As in a bundle,

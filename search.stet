@@ -18,7 +18,7 @@ import ./offer { Offer, are_valid, is_in_range }
 import ./proofs/ranking {
   describes, dominates, is_no_worse, others_could_use, overlaps, rank, units,
 }
-import ./resource { Resource, Total, Unbounded, charge, fits }
+import ./resource { Resource, Total, Unbounded, are_the_resources, charge, fits }
 import ./score { Score, most_points, per_cost, points }
 
 // A bundle for each job, and what they cost. That's none if it's too large.
@@ -61,14 +61,7 @@ pub fn best_choice<K: Key + Copy + Owned>(
 
   market = Market.of(jobs, holdings, offers)
   best = try cheapest_in(market, jobs)
-  prove every rival: List<Bundle<K>> {
-    if is_allowed(jobs, rival, holdings, offers) and best.cost is not none {
-      not buys_less(rival, best.bundles, holdings)
-    }
-  } by {
-    ranking.a_part_has_fewer_units(market.resources, jobs, holdings, rival, best.bundles)
-  }
-
+  proof the_cheapest_buys_nothing_needless(best, market.resources, jobs, holdings, offers)
   best
 }
 
@@ -90,34 +83,9 @@ fn cheapest_in<K: Key + Copy + Owned>(market: Market<K>, jobs: [Requirement<K>])
   if jobs.any(job => not job.bundles().any(bundle => market.can_supply(bundle))) { return none }
 
   drafts = whole_drafts(market, jobs)
-  spec scarce = scarce_in(resources, jobs)
-  prove every rival: List<Bundle<K>> {
-    if is_choice(jobs, rival) and fits(resources, rival) {
-      any draft in drafts {
-        draft.score.value() <= charge(resources, rival) * per_cost() + units(resources, rival)
-      } and units(resources, rival) < per_cost()
-    }
-  } by {
-    ranking.a_whole_choice_ranks_truly(resources, scarce, jobs, rival)
-  }
-
   best = try lowest(drafts)
-  proof ranking.a_whole_choice_ranks_truly(resources, scarce, jobs, best.picks.items())
   choice = Choice { bundles: best.picks.list(), cost: best.score.cost() }
-  spec cost = charge(resources, choice.bundles)
-  prove fits(resources, choice.bundles)
-  proof score.a_score_has_its_cost(
-    best.score,
-    cost,
-    units(resources, choice.bundles),
-    choice.cost else 0,
-  )
-  prove every rival: List<Bundle<K>> {
-    if is_choice(jobs, rival) and fits(resources, rival) { is_as_cheap(resources, choice, rival) }
-  } by {
-    a_lower_score_is_as_cheap(resources, choice, best.score, rival)
-  }
-
+  proof the_lowest_is_cheapest(choice, best, drafts, resources, jobs)
   choice
 }
 
@@ -142,12 +110,8 @@ fn whole_drafts<K: Key + Copy + Owned>(
   jobs: [Requirement<K>],
 ) -> List<Start<K>> {
   spec resources = market.resources
-  claim are_starts(result, resources, scarce_in(resources, jobs), jobs)
-  claim every rival: List<Bundle<K>> {
-    if is_usable_choice(resources, jobs, rival) and fits(scarce_in(resources, jobs), rival) {
-      can_match(result, resources, scarce_in(resources, jobs), rival, jobs.size)
-    }
-  }
+  spec scarce = scarce_in(resources, jobs)
+  claim keep_the_best(result, resources, jobs, jobs.size)
 
   // A step is for one job, so any of the rest could be among the others. A draft for the jobs so
   // far has only the later ones to reckon with.
@@ -156,41 +120,23 @@ fn whole_drafts<K: Key + Copy + Owned>(
   var drafts: List<Start<K>> = [
     Draft { picks: :nothing, used: Usage.nothing(), score: Score.zero() },
   ]
-  spec scarce = scarce_in(resources, jobs)
   proof ranking.nothing_ranks_0(resources, scarce, drafts[0].picks.items())
   for done, job in jobs {
     invariant is_the_most(with_later, resources, scarce, jobs[done..])
-    invariant are_starts(drafts, resources, scarce, jobs[..done])
-
-    // Dropping drafts hasn't lost the best choice.
-    invariant every rival: List<Bundle<K>> {
-      if is_usable_choice(resources, jobs, rival) and fits(scarce, rival) {
-        can_match(drafts, resources, scarce, rival, done)
-      }
-    }
-
-    market.leave_out(job, edit with_later)
-    prove is_the_most(with_later, resources, scarce, jobs[done + 1..])
+    invariant keep_the_best(drafts, resources, jobs, done)
 
     var steps = steps_for(market, job, with_all)
+    spec all_steps = steps
+    spec shorter = drafts
 
     // Of many bundles that use nothing scarce, say, only one has to be tried with every draft.
-    spec all_steps = steps
     if drafts.size > 1 { steps = worth_keeping(steps, with_all) }
-    proof pruned_steps_still_cover(steps, all_steps, resources, scarce, with_all, job)
-
-    spec shorter = drafts
+    market.leave_out(job, edit with_later)
+    prove is_the_most(with_later, resources, scarce, jobs[done + 1..])
     drafts = extend_all(drafts, steps, with_later)
-    proof starts_grow(drafts, shorter, steps, resources, scarce, with_later, jobs, done)
-    prove every rival: List<Bundle<K>> {
-      if is_usable_choice(resources, jobs, rival) and fits(scarce, rival) {
-        can_match(drafts, resources, scarce, rival, done + 1)
-      }
-    } by {
-      still_matches(
-        shorter, steps, drafts, jobs, resources, scarce, with_all, with_later, rival, done,
-      )
-    }
+    proof one_more_job(
+      drafts, shorter, steps, all_steps, with_all, with_later, resources, jobs, done,
+    )
   }
 
   drafts

@@ -137,6 +137,24 @@ spec fn has_each_way<K: Key + Copy + Owned>(
   }
 }
 
+// Whether these are the new ceilings for each of the bundle's keys, apart from some that are left.
+spec fn has_ways_apart_from<K: Key + Copy + Owned>(
+  left: SpecMap<K, Amount>,
+  lowered: [Ceiling<K>],
+  ceilings: [Ceiling<K>],
+  bundle: Bundle<K>,
+) -> Bool {
+  are_distinct_maximums(lowered)
+    and (every low in lowered {
+      is_new(low, ceilings, bundle) and any done, _ in bundle.amounts {
+        not left.has(done) and is_just_short(low, bundle, done)
+      }
+    })
+    and every done, _ in bundle.amounts {
+      left.has(done) or has_each_way(lowered, ceilings, bundle, done)
+    }
+}
+
 proof fn only_a_rival_could_cover<K: Key + Copy + Owned>(
   ceilings: [Ceiling<K>],
   rivals: [Size],
@@ -146,17 +164,19 @@ proof fn only_a_rival_could_cover<K: Key + Copy + Owned>(
   limit: Int,
   top: Int,
 ) {
-  require are_distinct_maximums(ceilings), 0 <= at < ceilings.size
-  require is_lowered(low, ceilings[at], key, limit), limit < ceilings[at].height(key) <= top
+  require 0 <= at < ceilings.size
+  require is_lowered(low, ceilings[at], key, limit), ceilings[at].height(key) <= top
   require every i, other in ceilings { rivals.has(i) == (limit <= other.height(key) < top) }
   require every i in rivals {
     i == at or i >= ceilings.size or not ceilings[i].contains(low)
   }
 
-  claim is_only_under(low, ceilings, at)
-
-  prove every i, other in ceilings {
-    if i != at and other.contains(low) { limit <= other.height(key) < top }
+  claim if are_distinct_maximums(ceilings) and limit < ceilings[at].height(key) {
+    is_only_under(low, ceilings, at)
+  } by {
+    prove every i, other in ceilings {
+      if i != at and other.contains(low) { limit <= other.height(key) < top }
+    }
   }
 }
 
@@ -241,6 +261,51 @@ proof fn different_keys_do_not_clash<K: Key + Copy + Owned>(
 
   require every low in more { is_just_short(low, bundle, key) }
   claim are_distinct_maximums(earlier + more)
+}
+
+proof fn one_more_key<K: Key + Copy + Owned>(
+  earlier: [Ceiling<K>],
+  more: [Ceiling<K>],
+  ceilings: [Ceiling<K>],
+  too_high: [Size],
+  bundle: Bundle<K>,
+  key: K,
+) {
+  require every at, ceiling in ceilings { too_high.has(at) == ceiling.allows(bundle) }
+  require if are_distinct_maximums(ceilings) {
+    are_lowered(more, ceilings, too_high, key, bundle.amount(key) - 1)
+      and are_distinct_maximums(earlier)
+      and every low in earlier {
+        any done: K { done != key and is_just_short(low, bundle, done) }
+      }
+  }
+
+  claim if are_distinct_maximums(ceilings) {
+    are_distinct_maximums(earlier + more)
+      and has_each_way(more, ceilings, bundle, key)
+      and every low in more {
+        is_new(low, ceilings, bundle) and is_just_short(low, bundle, key)
+      }
+  } by {
+    each_way_is_kept(more, ceilings, too_high, bundle, key)
+    different_keys_do_not_clash(earlier, more, bundle, key)
+  }
+}
+
+proof fn every_key_is_done<K: Key + Copy + Owned>(
+  before: [Ceiling<K>],
+  kept: [Ceiling<K>],
+  lowered: [Ceiling<K>],
+  bundle: Bundle<K>,
+) {
+  require identical(kept, before.filter(ceiling => not ceiling.allows(bundle)))
+  require if are_distinct_maximums(before) {
+    has_ways_apart_from(SpecMap(), lowered, before, bundle)
+  }
+
+  claim if are_distinct_maximums(before) { is_ruled_out(kept + lowered, before, bundle) } by {
+    nothing_is_lost(before, kept, lowered, bundle)
+  }
 }
 
 proof fn nothing_is_lost<K: Key + Copy + Owned>(

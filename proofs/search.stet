@@ -91,13 +91,13 @@ spec fn covers_job<K: Key + Copy + Owned>(
   steps: [Step<K>],
   resources: [Resource<K>],
   scarce: [Resource<K>],
-  most: [Contest<K>],
+  with_all: [Contest<K>],
   job: Requirement<K>,
 ) -> Bool {
   every bundle in job.bundles() {
     if is_usable(resources, bundle) {
       any step in steps {
-        dominates(resources, scarce, most, [step.picks.value], [bundle])
+        dominates(resources, scarce, with_all, [step.picks.value], [bundle])
       }
     }
   }
@@ -198,11 +198,11 @@ spec fn covers<K: Key + Copy + Owned>(
   drafts: [Start<K>],
   resources: [Resource<K>],
   scarce: [Resource<K>],
-  later: [Contest<K>],
+  with_later: [Contest<K>],
   start: [Bundle<K>],
 ) -> Bool {
   any draft in drafts {
-    dominates(resources, scarce, later, draft.picks.items(), start)
+    dominates(resources, scarce, with_later, draft.picks.items(), start)
   }
 }
 
@@ -211,13 +211,13 @@ spec fn covers_each<K: Key + Copy + Owned>(
   drafts: [Start<K>],
   resources: [Resource<K>],
   scarce: [Resource<K>],
-  later: [Contest<K>],
+  with_later: [Contest<K>],
   shorter: [Start<K>],
   step: Step<K>,
 ) -> Bool {
   every draft in shorter {
     if fits(scarce, draft.picks.items() + [step.picks.value]) {
-      covers(drafts, resources, scarce, later, draft.picks.items() + [step.picks.value])
+      covers(drafts, resources, scarce, with_later, draft.picks.items() + [step.picks.value])
     }
   }
 }
@@ -233,6 +233,81 @@ spec fn can_match<K: Key + Copy + Owned>(
 ) -> Bool {
   0 <= done <= rival.size and any draft in drafts {
     is_no_worse(resources, scarce, draft.picks.items() + rival[done..], rival)
+  }
+}
+
+// Whether these are drafts for the first few jobs, and dropping others hasn't lost the best choice.
+spec fn keep_the_best<K: Key + Copy + Owned>(
+  drafts: [Start<K>],
+  resources: [Resource<K>],
+  jobs: [Requirement<K>],
+  done: Int,
+) -> Bool {
+  scarce = scarce_in(resources, jobs)
+  0 <= done <= jobs.size
+    and are_starts(drafts, resources, scarce, jobs[..done])
+    and every rival: List<Bundle<K>> {
+      if is_usable_choice(resources, jobs, rival) and fits(scarce, rival) {
+        can_match(drafts, resources, scarce, rival, done)
+      }
+    }
+}
+
+proof fn the_cheapest_buys_nothing_needless<K: Key + Copy + Owned>(
+  best: Choice<K>,
+  resources: [Resource<K>],
+  jobs: [Requirement<K>],
+  holdings: Bundle<K>,
+  offers: [Offer<K>],
+) {
+  require are_the_resources(resources, jobs, holdings, offers), is_choice(jobs, best.bundles)
+  require is_exactly(best.cost, charge(resources, best.bundles))
+  claim every rival: List<Bundle<K>> {
+    if is_as_cheap(resources, best, rival) and best.cost is not none {
+      not buys_less(rival, best.bundles, holdings)
+    }
+  } by {
+    ranking.a_part_has_fewer_units(resources, jobs, holdings, rival, best.bundles)
+  }
+}
+
+proof fn the_lowest_is_cheapest<K: Key + Copy + Owned>(
+  choice: Choice<K>,
+  best: Start<K>,
+  drafts: [Start<K>],
+  resources: [Resource<K>],
+  jobs: [Requirement<K>],
+) {
+  require keep_the_best(drafts, resources, jobs, jobs.size), resources.size <= 1 << 56
+  require any draft in drafts { identical(draft, best) }
+  require every draft in drafts { best.score.value() <= draft.score.value() }
+  require identical(choice.bundles, best.picks.items()), choice.cost == best.score.cost()
+
+  spec cost = charge(resources, choice.bundles)
+  claim is_choice(jobs, choice.bundles) and fits(resources, choice.bundles)
+  claim is_exactly(choice.cost, cost)
+  claim every rival: List<Bundle<K>> {
+    if is_choice(jobs, rival) and fits(resources, rival) { is_as_cheap(resources, choice, rival) }
+  }
+
+  spec scarce = scarce_in(resources, jobs)
+  prove every rival: List<Bundle<K>> {
+    if is_choice(jobs, rival) and fits(resources, rival) {
+      any draft in drafts {
+        draft.score.value() <= charge(resources, rival) * per_cost() + units(resources, rival)
+      } and units(resources, rival) < per_cost()
+    }
+  } by {
+    ranking.a_whole_choice_ranks_truly(resources, scarce, jobs, rival)
+  }
+
+  ranking.a_whole_choice_ranks_truly(resources, scarce, jobs, choice.bundles)
+  prove fits(resources, choice.bundles)
+  score.a_score_has_its_cost(best.score, cost, units(resources, choice.bundles), choice.cost else 0)
+  prove every rival: List<Bundle<K>> {
+    if is_choice(jobs, rival) and fits(resources, rival) { is_as_cheap(resources, choice, rival) }
+  } by {
+    a_lower_score_is_as_cheap(resources, choice, best.score, rival)
   }
 }
 
@@ -252,30 +327,69 @@ proof fn a_lower_score_is_as_cheap<K: Key + Copy + Owned>(
   claim is_as_cheap(resources, best, rival)
 }
 
+proof fn one_more_job<K: Key + Copy + Owned>(
+  longer: [Start<K>],
+  shorter: [Start<K>],
+  steps: [Step<K>],
+  all_steps: [Step<K>],
+  with_all: [Contest<K>],
+  with_later: [Contest<K>],
+  resources: [Resource<K>],
+  jobs: [Requirement<K>],
+  done: Int,
+) {
+  spec scarce = scarce_in(resources, jobs)
+
+  require 0 <= done < jobs.size, keep_the_best(shorter, resources, jobs, done)
+  require is_the_most(with_all, resources, scarce, jobs),
+    is_the_most(with_later, resources, scarce, jobs[done + 1..])
+  require are_steps(all_steps, resources, scarce, jobs[done]),
+    has_each_usable(all_steps, resources, jobs[done].bundles())
+  require with_all.size <= 1 << 48, with_later.size <= 1 << 48
+  require identical(steps, all_steps) or is_pruned(steps, all_steps, with_all)
+  require are_extensions(longer, shorter, steps, with_later)
+  require every step in steps { beats_each_extension(longer, shorter, step, with_later) }
+
+  claim keep_the_best(longer, resources, jobs, done + 1)
+
+  pruned_steps_still_cover(steps, all_steps, resources, scarce, with_all, jobs[done])
+  starts_grow(longer, shorter, steps, resources, scarce, with_later, jobs, done)
+  prove every rival: List<Bundle<K>> {
+    if is_usable_choice(resources, jobs, rival) and fits(scarce, rival) {
+      can_match(longer, resources, scarce, rival, done + 1)
+    }
+  } by {
+    still_matches(
+      shorter, steps, longer, jobs, resources, scarce, with_all, with_later, rival, done,
+    )
+  }
+}
+
 proof fn pruned_steps_still_cover<K: Key + Copy + Owned>(
   kept: [Step<K>],
   given: [Step<K>],
   resources: [Resource<K>],
   scarce: [Resource<K>],
-  most: [Contest<K>],
+  with_all: [Contest<K>],
   job: Requirement<K>,
 ) {
-  require identical(kept, given) or is_pruned(kept, given, most)
-  require are_for(most, scarce)
+  require identical(kept, given) or is_pruned(kept, given, with_all)
+  require are_for(with_all, scarce)
   require are_steps(given, resources, scarce, job), has_each_usable(given, resources, job.bundles())
-  claim are_steps(kept, resources, scarce, job) and covers_job(kept, resources, scarce, most, job)
+  claim are_steps(kept, resources, scarce, job)
+    and covers_job(kept, resources, scarce, with_all, job)
 
   prove every winner in kept {
     every loser in given {
-      if beats(winner, loser, most) {
-        dominates(resources, scarce, most, [winner.picks.value], [loser.picks.value])
+      if beats(winner, loser, with_all) {
+        dominates(resources, scarce, with_all, [winner.picks.value], [loser.picks.value])
       }
     }
   } by {
     ranking.beating_dominates(
       resources,
       scarce,
-      most,
+      with_all,
       winner,
       loser,
       [winner.picks.value],
@@ -378,39 +492,41 @@ proof fn starts_grow<K: Key + Copy + Owned>(
   steps: [Step<K>],
   resources: [Resource<K>],
   scarce: [Resource<K>],
-  later: [Contest<K>],
+  with_later: [Contest<K>],
   jobs: [Requirement<K>],
   done: Int,
 ) {
   require 0 <= done < jobs.size, are_starts(shorter, resources, scarce, jobs[..done])
-  require are_steps(steps, resources, scarce, jobs[done]), are_for(later, scarce)
-  require are_extensions(longer, shorter, steps, later)
-  require every step in steps { beats_each_extension(longer, shorter, step, later) }
+  require are_steps(steps, resources, scarce, jobs[done]), are_for(with_later, scarce)
+  require are_extensions(longer, shorter, steps, with_later)
+  require every step in steps { beats_each_extension(longer, shorter, step, with_later) }
   claim are_starts(longer, resources, scarce, jobs[..done + 1])
-  claim every step in steps { covers_each(longer, resources, scarce, later, shorter, step) }
+  claim every step in steps {
+    covers_each(longer, resources, scarce, with_later, shorter, step)
+  }
 
   prove every step in steps {
     every draft in shorter {
-      can_extend(draft, step, later) == fits(scarce, draft.picks.items() + [step.picks.value])
+      can_extend(draft, step, with_later) == fits(scarce, draft.picks.items() + [step.picks.value])
         and every extension in longer {
-          if is_extension(extension, draft, step, later) {
+          if is_extension(extension, draft, step, with_later) {
             describes(extension, extension.picks.items(), resources, scarce)
           }
         }
     }
   } by {
-    an_extension_is_right(draft, step, resources, scarce, later)
+    an_extension_is_right(draft, step, resources, scarce, with_later)
   }
 
   prove every extension in longer { is_right(extension, resources, scarce) }
   prove every step in steps {
     every draft in shorter {
-      if can_extend(draft, step, later) {
-        covers(longer, resources, scarce, later, draft.picks.items() + [step.picks.value])
+      if can_extend(draft, step, with_later) {
+        covers(longer, resources, scarce, with_later, draft.picks.items() + [step.picks.value])
       }
     }
   } by {
-    what_is_beaten_is_covered(longer, draft, step, resources, scarce, later)
+    what_is_beaten_is_covered(longer, draft, step, resources, scarce, with_later)
   }
 }
 
@@ -421,18 +537,21 @@ proof fn still_matches<K: Key + Copy + Owned>(
   jobs: [Requirement<K>],
   resources: [Resource<K>],
   scarce: [Resource<K>],
-  most: [Contest<K>],
-  later: [Contest<K>],
+  with_all: [Contest<K>],
+  with_later: [Contest<K>],
   rival: [Bundle<K>],
   done: Int,
 ) {
   require 0 <= done < jobs.size, is_usable_choice(resources, jobs, rival)
   require are_starts(shorter, resources, scarce, jobs[..done]),
     can_match(shorter, resources, scarce, rival, done)
-  require is_the_most(most, resources, scarce, jobs),
-    is_the_most(later, resources, scarce, jobs[done + 1..])
-  require covers_job(steps, resources, scarce, most, jobs[done])
-  require every step in steps { covers_each(drafts, resources, scarce, later, shorter, step) }
+  require is_the_most(with_all, resources, scarce, jobs),
+    is_the_most(with_later, resources, scarce, jobs[done + 1..])
+  require covers_job(steps, resources, scarce, with_all, jobs[done])
+  require every step in steps {
+    covers_each(drafts, resources, scarce, with_later, shorter, step)
+  }
+
   claim can_match(drafts, resources, scarce, rival, done + 1)
 
   spec rest = rival[done + 1..]
@@ -441,18 +560,26 @@ proof fn still_matches<K: Key + Copy + Owned>(
   ) else never
   spec start = draft.picks.items()
   prove is_usable_choice(resources, jobs[done + 1..], rest)
-  the_other_jobs_are_within(jobs, resources, scarce, most, later, start, rest, done)
+  the_other_jobs_are_within(jobs, resources, scarce, with_all, with_later, start, rest, done)
 
   // Extend the draft that matched so far with a step that's as good as the rival's next bundle.
   bundle = jobs[done].bundles().first_where(listed => listed == rival[done]) else never
   prove every key: K { bundle.amount(key) == rival[done].amount(key) }
   prove is_usable(resources, bundle)
-  step = steps.first_where(each => dominates(resources, scarce, most, [each.picks.value], [bundle]))
-    else never
+  step = steps.first_where(
+    each => dominates(resources, scarce, with_all, [each.picks.value], [bundle])
+  ) else never
   spec longer = start + [step.picks.value]
   prove identical(start + rival[done..], start + [rival[done]] + rest)
   ranking.order_is_ignored(resources, scarce, start, rival[done], bundle, rest)
-  ranking.dominating_holds_for(resources, scarce, most, [step.picks.value], [bundle], start + rest)
+  ranking.dominating_holds_for(
+    resources,
+    scarce,
+    with_all,
+    [step.picks.value],
+    [bundle],
+    start + rest,
+  )
   ranking.order_is_ignored(resources, scarce, start, step.picks.value, step.picks.value, rest)
   prove is_no_worse(resources, scarce, longer + rest, rival)
 
@@ -460,9 +587,9 @@ proof fn still_matches<K: Key + Copy + Owned>(
   ranking.totals_add_up(longer, rest)
   prove fits(scarce, longer)
   better = drafts.first_where(
-    each => dominates(resources, scarce, later, each.picks.items(), longer)
+    each => dominates(resources, scarce, with_later, each.picks.items(), longer)
   ) else never
-  ranking.dominating_holds_for(resources, scarce, later, better.picks.items(), longer, rest)
+  ranking.dominating_holds_for(resources, scarce, with_later, better.picks.items(), longer, rest)
   prove is_no_worse(resources, scarce, better.picks.items() + rest, rival)
 }
 
@@ -470,8 +597,8 @@ proof fn the_other_jobs_are_within<K: Key + Copy + Owned>(
   jobs: [Requirement<K>],
   resources: [Resource<K>],
   scarce: [Resource<K>],
-  most: [Contest<K>],
-  later: [Contest<K>],
+  with_all: [Contest<K>],
+  with_later: [Contest<K>],
   start: [Bundle<K>],
   rest: [Bundle<K>],
   done: Int,
@@ -479,13 +606,13 @@ proof fn the_other_jobs_are_within<K: Key + Copy + Owned>(
   require 0 <= done < jobs.size
   require is_usable_choice(resources, jobs[..done], start),
     is_usable_choice(resources, jobs[done + 1..], rest)
-  require is_the_most(most, resources, scarce, jobs),
-    is_the_most(later, resources, scarce, jobs[done + 1..])
-  claim others_could_use(later, rest) and others_could_use(most, start + rest)
+  require is_the_most(with_all, resources, scarce, jobs),
+    is_the_most(with_later, resources, scarce, jobs[done + 1..])
+  claim others_could_use(with_later, rest) and others_could_use(with_all, start + rest)
 
   prove every at, resource in scarce {
-    total_of(rest, resource.key) <= later[at].others
-      and total_of(start + rest, resource.key) <= most[at].others
+    total_of(rest, resource.key) <= with_later[at].others
+      and total_of(start + rest, resource.key) <= with_all[at].others
   } by {
     within_the_most(resources, jobs[..done], start, resource.key)
   }
