@@ -198,52 +198,8 @@ pub fn is_sum_within<K: Key + Copy + Owned>(
     and b.amounts.all((key, amount) => amount - c.amount(key) <= d.amount(key) - a.amount(key))
 }
 
-pub data TooLarge<K: Owned> { key: K }
-
-// Supplies each bundle from the holdings for as long as they last. Returns what has to be bought
-// beyond them, and what's left of them. It never holds the bundles' total, which may be too large.
-pub fn supply<K: Key + Copy + Owned>(
-  bundles: [Bundle<K>],
-  holdings: Bundle<K>,
-) -> (Bundle<K>, Bundle<K>) fails TooLarge<K> {
-  claim if succeeds {
-    every key: K {
-      result.0.amount(key) == to_buy(bundles, holdings, key)
-        and result.1.amount(key) == max(holdings.amount(key) - total_of(bundles, key), 0)
-    }
-  }
-
-  claim if fails error { to_buy(bundles, holdings, error.key) > Int.max_value() }
-
-  var purchase = Bundle<K>.empty(), spent = Bundle<K>.empty()
-  for at, bundle in bundles {
-    invariant every key: K {
-      purchase.amount(key) == to_buy(bundles[..at], holdings, key)
-        and spent.amount(key) == min(total_of(bundles[..at], key), holdings.amount(key))
-    }
-
-    for key, amount in bundle.amounts {
-      invariant every other: K {
-        used = total_of(bundles[..at], other)
-          + if _rest.has(other) { 0 } else { bundle.amount(other) }
-        purchase.amount(other) == max(used - holdings.amount(other), 0)
-          and spent.amount(other) == min(used, holdings.amount(other))
-      }
-
-      on_hand = min(amount, max(holdings.amount(key) - spent.amount(key), 0))
-      {
-        spent.add(key, on_hand)
-        purchase.add(key, amount - on_hand)
-      } catch _ {
-        fail TooLarge { key }
-      }
-    }
-  }
-
-  (purchase, holdings.without(spent))
-}
-
-fn Bundle.add(edit self, key: K, amount: Amount) fails AmountError<K> {
+// If it fails, the bundle is as it was.
+internal fn Bundle.add(edit self, key: K, amount: Amount) fails AmountError<K> {
   total = @amount(key).checked_add(amount) else fail :too_large(key)
   if total > 0 { @amounts[key] = total }
 }
@@ -287,21 +243,6 @@ pub spec fn moved_to<K: Key + Copy + Owned>(
 
 pub spec fn new_name<K: Key + Copy + Owned>(names: Map<K, K>, key: K) -> K {
   if names.has(key) { names[key] } else { key }
-}
-
-pub spec fn total_of<K: Key + Copy + Owned>(bundles: [Bundle<K>], key: K) -> Int {
-  claim result >= 0
-
-  bundles.sum(bundle => bundle.amount(key))
-}
-
-// How much of a key these bundles together need beyond the holdings.
-pub spec fn to_buy<K: Key + Copy + Owned>(
-  bundles: [Bundle<K>],
-  holdings: Bundle<K>,
-  key: K,
-) -> Int {
-  max(total_of(bundles, key) - holdings.amount(key), 0)
 }
 
 // Whether a and b together are within c and d together, and have less of something.

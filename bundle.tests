@@ -76,17 +76,3 @@ test "bundles and errors print" {
   expect "{AmountError<Text>.negative("cpu")}" == "the amount of cpu is negative"
   expect "{AmountError<Int>.too_large(7)}" == "the amount of 7 is more than 9223372036854775807"
 }
-
-test "bundles are supplied from the holdings first, and the rest is bought" {
-  bundles = [Bundle<Text>.of([("cpu", 2), ("ram", 8)]), Bundle<Text>.of([("cpu", 3), ("gpu", 1)])]
-  (purchase, left) = supply(bundles, Bundle<Text>.of([("cpu", 4), ("ram", 9), ("disk", 2)]))
-  expect purchase == Bundle<Text>.of([("cpu", 1), ("gpu", 1)])
-  expect left == Bundle<Text>.of([("ram", 1), ("disk", 2)])
-}
-
-test "supplying fails only if the purchase is too large, even where the total is" {
-  most = Bundle<Text>.of([("cpu", Int.max_value())])
-  one = Bundle<Text>.of([("cpu", 1)])
-  expect supply([most, most], most) == (most, Bundle<Text>.empty())
-  expect supply([most, one, most], most) fails TooLarge { key: "cpu" }
-}

@@ -1,9 +1,24 @@
 // The terms that the claims about plans are written in. A choice is a list with a bundle for each
 // job. Nothing here runs, and its arithmetic is exact.
 
-import ./bundle { Bundle, to_buy }
+import ./bundle { Bundle }
 import ./enough { Requirement }
 import ./offer { Offer }
+
+pub spec fn total_of<K: Key + Copy + Owned>(bundles: [Bundle<K>], key: K) -> Int {
+  claim result >= 0
+
+  bundles.sum(bundle => bundle.amount(key))
+}
+
+// How much of a key these bundles together need beyond the holdings.
+pub spec fn to_buy<K: Key + Copy + Owned>(
+  bundles: [Bundle<K>],
+  holdings: Bundle<K>,
+  key: K,
+) -> Int {
+  max(total_of(bundles, key) - holdings.amount(key), 0)
+}
 
 // Whether each job has one of its minimum bundles.
 pub spec fn is_choice<K: Key + Copy + Owned>(jobs: [Requirement<K>], choice: [Bundle<K>]) -> Bool {

@@ -2,7 +2,8 @@
 
 part proofs/contest
 
-import ./bundle { Amount, Bundle, total_of }
+import ./bundle { Amount, Bundle }
+import ./choice { total_of }
 import ./resource { Resource, Total }
 import ./score { Score, most_points, points }
 

@@ -3,8 +3,8 @@
 
 part proofs/market
 
-import ./bundle { Amount, Bundle, total_of }
-import ./choice { is_choice }
+import ./bundle { Amount, Bundle }
+import ./choice { is_choice, total_of }
 import ./contest { Contest, are_for }
 import ./enough { Requirement }
 import ./offer { Offer, are_valid, is_in_range }

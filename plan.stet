@@ -2,8 +2,10 @@
 
 part proofs/plan
 
-import ./bundle { Amount, Bundle, supply, to_buy, total_of }
-import ./choice { buys_too_much, can_buy, cost_of, is_allowed, is_best, is_cheapest }
+import ./bundle { Amount, Bundle }
+import ./choice {
+  buys_too_much, can_buy, cost_of, is_allowed, is_best, is_cheapest, to_buy, total_of,
+}
 import ./enough { Requirement }
 import ./offer { Offer, PlanError, are_valid, capped, check_offers, is_first_fault, is_in_range }
 import ./search { best_choice }
@@ -90,7 +92,7 @@ pub fn Plan.cheapest(jobs: [Requirement<K>], holdings: Bundle<K>, offers: [Offer
   check_offers(offers)
   best = try best_choice(jobs, holdings, offers)
   cost = best.cost else fail :cost_too_large
-  Plan.of(best.bundles, holdings, cost) catch :amount_too_large(key) {
+  (purchase, left) = supply(best.bundles, holdings) catch :amount_too_large(key) {
     // Another choice may cost the same and fit. Ask again as if no more than that were for sale.
     all_capped = offers.map(offer => capped(offer))
     prove every rival: List<Bundle<K>> {
@@ -102,19 +104,26 @@ pub fn Plan.cheapest(jobs: [Requirement<K>], holdings: Bundle<K>, offers: [Offer
     }
 
     if choice_at_cost(jobs, holdings, all_capped, cost) is some(bundles) {
-      return Plan.of(bundles, holdings, cost)
+      (bought, unused) = supply(bundles, holdings)
+      return Plan { bundles, purchase: bought, cost, left: unused }
     }
 
     fail :amount_too_large(unavoidable_key(jobs, holdings, offers, best.bundles, cost) else key)
   }
+
+  Plan { bundles: best.bundles, purchase, cost, left }
 }
 
-fn Plan.of(bundles: [Bundle<K>], holdings: Bundle<K>, cost: Amount) -> Plan<K> fails PlanError<K> {
-  claim if succeeds { identical(result.bundles, bundles) and result.cost == cost }
+// Supplies each bundle from the holdings for as long as they last. Returns what has to be bought
+// beyond them, and what's left of them. It never holds the bundles' total, which may be too large.
+fn supply<K: Key + Copy + Owned>(
+  bundles: [Bundle<K>],
+  holdings: Bundle<K>,
+) -> (Bundle<K>, Bundle<K>) fails PlanError<K> {
   claim if succeeds {
     every key: K {
-      result.purchase.amount(key) == to_buy(bundles, holdings, key)
-        and result.left.amount(key) == max(holdings.amount(key) - total_of(bundles, key), 0)
+      result.0.amount(key) == to_buy(bundles, holdings, key)
+        and result.1.amount(key) == max(holdings.amount(key) - total_of(bundles, key), 0)
     }
   }
 
@@ -122,9 +131,32 @@ fn Plan.of(bundles: [Bundle<K>], holdings: Bundle<K>, cost: Amount) -> Plan<K> f
     error is :amount_too_large(key) and to_buy(bundles, holdings, key) > Int.max_value()
   }
 
-  (purchase, left) = supply(bundles, holdings) catch e { fail :amount_too_large(e.key) }
+  var purchase = Bundle<K>.empty(), spent = Bundle<K>.empty()
+  for at, bundle in bundles {
+    invariant every key: K {
+      purchase.amount(key) == to_buy(bundles[..at], holdings, key)
+        and spent.amount(key) == min(total_of(bundles[..at], key), holdings.amount(key))
+    }
 
-  Plan { bundles, purchase, cost, left }
+    for key, amount in bundle.amounts {
+      invariant every other: K {
+        used = total_of(bundles[..at], other)
+          + if _rest.has(other) { 0 } else { bundle.amount(other) }
+        purchase.amount(other) == max(used - holdings.amount(other), 0)
+          and spent.amount(other) == min(used, holdings.amount(other))
+      }
+
+      on_hand = min(amount, max(holdings.amount(key) - spent.amount(key), 0))
+      {
+        spent.add(key, on_hand)
+        purchase.add(key, amount - on_hand)
+      } catch _ {
+        fail :amount_too_large(key)
+      }
+    }
+  }
+
+  (purchase, holdings.without(spent))
 }
 
 // Returns the best choice's bundles, but only if it has this cost.

@@ -2,8 +2,8 @@
 
 part proofs/missing, proofs/renaming
 
-import ./bundle { Amount, holding_only, moved_to, new_name, to_buy, total_of }
-import ./choice { can_buy, is_best, is_choice }
+import ./bundle { Amount, holding_only, moved_to, new_name }
+import ./choice { can_buy, is_best, is_choice, to_buy, total_of }
 import ./enough { Bundle, Ceiling, Offer, Plan, Requirement }
 
 // Every other claim is written in terms of these two lookups. Their claims are here and not on

@@ -2,8 +2,8 @@
 
 part proofs/resource
 
-import ./bundle { Amount, Bundle, to_buy, total_of }
-import ./choice { can_buy, cost_of, is_choice }
+import ./bundle { Amount, Bundle }
+import ./choice { can_buy, cost_of, is_choice, to_buy, total_of }
 import ./enough { Requirement }
 import ./offer { Offer, are_valid, is_in_range }
 

@@ -6,8 +6,8 @@
 
 part proofs/search
 
-import ./bundle { Amount, Bundle, total_of }
-import ./choice { buys_less, cost_of, is_allowed, is_best, is_choice }
+import ./bundle { Amount, Bundle }
+import ./choice { buys_less, cost_of, is_allowed, is_best, is_choice, total_of }
 import ./contest { Contest, Usage, are_for, is_usage }
 import ./draft { Draft, beats, beats_itself, is_pruned, worth_keeping }
 import ./enough { Requirement }

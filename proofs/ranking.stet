@@ -1,8 +1,8 @@
 // The order in which the search prefers choices, and the facts about it that its proof needs.
 // Nothing here runs.
 
-import ../bundle { Bundle, total_of }
-import ../choice { buys_less, is_choice }
+import ../bundle { Bundle }
+import ../choice { buys_less, is_choice, total_of }
 import ../contest { Contest, Usage, are_for, is_usage }
 import ../draft { Draft, beats, handicaps }
 import ../enough { Requirement }
