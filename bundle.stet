@@ -2,6 +2,8 @@
 
 part proofs/bundle
 
+import ./totals { Totals }
+
 pub type Amount = Int where it >= 0
 
 // Zeros aren't stored, so that bundles with the same amounts are equal.
@@ -138,50 +140,8 @@ pub fn Bundle.renamed(self, names: Map<K, K>) -> Bundle<K> fails AmountError<K> 
     every key: K { result.amount(key) == @renamed_amount(names, key) }
   }
 
-  var renamed = Bundle<K>.empty()
-  for at, entry in @amounts.entry_list() {
-    invariant every key: K {
-      renamed.amount(key) == moved_to(key, @amounts.entry_list()[..at], names)
-    }
-
-    renamed.add(names.get(entry.key) else entry.key, entry.value)
-  }
-
-  renamed
+  Totals.renamed(self, names).into_bundle()
 }
-
-// The amounts that a renamed bundle would have, even if they're too large to store in one.
-pub type Totals<K: Key + Copy + Owned> { amounts: Map<K, i128> }
-  claim every _, amount in @amounts { amount >= 0 }
-
-pub fn renamed_totals<K: Key + Copy + Owned>(bundle: Bundle<K>, names: Map<K, K>) -> Totals<K> {
-  claim every key: K { result.amount(key) == bundle.renamed_amount(names, key) }
-
-  var amounts = Map<K, i128>()
-  for at, entry in bundle.amounts.entry_list() {
-    // No Map has enough entries for this to pass the largest i128.
-    invariant every _, total in amounts { 0 <= total <= at * Int.max_value() }
-    invariant every key: K {
-      (amounts.get(key) else 0) == moved_to(key, bundle.amounts.entry_list()[..at], names)
-    }
-
-    amounts.get_or_insert(names.get(entry.key) else entry.key, 0) += entry.value
-  }
-
-  Totals { amounts }
-}
-
-// Whether these totals have at least as much of everything as the others, and more of something.
-pub fn Totals.exceeds(self, other: Totals<K>) -> Bool {
-  claim result
-    == (every key: K { @amount(key) >= other.amount(key) }
-      and any key: K { @amount(key) > other.amount(key) })
-
-  other.amounts.all((key, amount) => @amount(key) >= amount)
-    and @amounts.any((key, amount) => amount > other.amount(key))
-}
-
-pub fn Totals.amount(self, key: K) -> i128 { @amounts.get(key) else 0 }
 
 // Whether a and b together are within c and d together, even if those are too large to store.
 pub fn is_sum_within<K: Key + Copy + Owned>(
@@ -203,6 +163,9 @@ internal fn Bundle.add(edit self, key: K, amount: Amount) fails AmountError<K> {
   total = @amount(key).checked_add(amount) else fail :too_large(key)
   if total > 0 { @amounts[key] = total }
 }
+
+// Returns the amount that the key had.
+internal fn Bundle.remove(edit self, key: K) -> Amount { @amounts.swap_remove(key) else 0 }
 
 // Whether this bundle has room for two others side by side. The sums here are exact.
 pub spec fn Bundle.contains_sum(self, first: Bundle<K>, second: Bundle<K>) -> Bool {

@@ -4,12 +4,13 @@ pub module
 
 must not panic
 
-import ./bundle { is_sum_less, is_sum_within, renamed_totals }
+import ./bundle { is_sum_less, is_sum_within }
 import ./ceiling { any_allows, any_contains, are_distinct_maximums, highest_below }
 import ./clues { Clues }
 import ./minimums { Minimums }
 import ./offer
 import ./plan
+import ./totals { Totals }
 
 pub type Amount = bundle.Amount
 pub type Bundle<K: Key + Copy + Owned> = bundle.Bundle<K>
@@ -252,9 +253,9 @@ pub fn Requirement.renamed(self, names: Map<K, K>) -> Requirement<K> fails Amoun
     }
   }
 
-  totals = @minimums.map(bundle => renamed_totals(bundle, names))
+  totals = @minimums.map(bundle => Totals.renamed(bundle, names))
   var renamed = Minimums<K>.empty()
-  for at, bundle in @minimums {
+  for at, total in totals {
     invariant every holdings: Bundle<K> {
       renamed.is_met_by(holdings)
         == any done in @minimums[..at] { holdings.contains_renamed(done, names) }
@@ -266,9 +267,9 @@ pub fn Requirement.renamed(self, names: Map<K, K>) -> Requirement<K> fails Amoun
       }
     }
 
-    moved = bundle.renamed(names) catch error {
+    moved = total.into_bundle() catch error {
       // A bundle that doesn't fit is no loss if it isn't a minimum.
-      if totals.any(other => totals[at].exceeds(other)) { continue }
+      if totals.any(other => total.exceeds(other)) { continue }
       fail error
     }
 
