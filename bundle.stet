@@ -143,21 +143,6 @@ pub fn Bundle.renamed(self, names: Map<K, K>) -> Bundle<K> fails AmountError<K> 
   Totals.renamed(self, names).into_bundle()
 }
 
-// Whether a and b together are within c and d together, even if those are too large to store.
-pub fn is_sum_within<K: Key + Copy + Owned>(
-  a: Bundle<K>,
-  b: Bundle<K>,
-  c: Bundle<K>,
-  d: Bundle<K>,
-) -> Bool {
-  claim result == every key: K {
-    a.amount(key) + b.amount(key) <= c.amount(key) + d.amount(key)
-  }
-
-  a.amounts.all((key, amount) => amount - c.amount(key) <= d.amount(key) - b.amount(key))
-    and b.amounts.all((key, amount) => amount - c.amount(key) <= d.amount(key) - a.amount(key))
-}
-
 // If it fails, the bundle is as it was.
 internal fn Bundle.add(edit self, key: K, amount: Amount) fails AmountError<K> {
   total = @amount(key).checked_add(amount) else fail :too_large(key)
@@ -206,16 +191,6 @@ pub spec fn moved_to<K: Key + Copy + Owned>(
 
 pub spec fn new_name<K: Key + Copy + Owned>(names: Map<K, K>, key: K) -> K {
   if names.has(key) { names[key] } else { key }
-}
-
-// Whether a and b together are within c and d together, and have less of something.
-pub spec fn is_sum_less<K: Key + Copy + Owned>(
-  a: Bundle<K>,
-  b: Bundle<K>,
-  c: Bundle<K>,
-  d: Bundle<K>,
-) -> Bool {
-  is_sum_within(a, b, c, d) and not is_sum_within(c, d, a, b)
 }
 
 spec fn stated_total<K: Key + Copy + Owned>(pairs: [(K, Int)], key: K) -> Int {

@@ -4,12 +4,15 @@ pub module
 
 must not panic
 
-import ./bundle { is_sum_less, is_sum_within }
+import ./bundle
 import ./ceiling { any_allows, any_contains, are_distinct_maximums, highest_below }
 import ./clues { Clues }
 import ./minimums { Minimums }
 import ./offer
 import ./plan
+import ./sums {
+  a_lost_sum_has_a_lost_minimum, add_each_pair, is_sum_less, least_within, sums_that_fit_are_kept,
+}
 import ./totals { Totals }
 
 pub type Amount = bundle.Amount
@@ -198,24 +201,17 @@ pub fn Requirement.then(self, other: Requirement<K>) -> Requirement<K> fails Amo
     }
   }
 
-  combined = @sums_that_fit(other)
+  (sums, overflows) = add_each_pair(@minimums, other.minimums)
+  combined = Requirement.of(sums)
+  proof sums_that_fit_are_kept(self, other, combined, overflows)
 
   // A sum that doesn't fit is no loss if it contains one that does.
-  for i, mine in @minimums {
-    for j, theirs in other.minimums {
-      invariant every done in other.minimums[..j] { combined.is_met_by_total(mine, done) }
-
-      _ = mine.plus(theirs) catch _ {
-        if combined.accepts_total(mine, theirs) { continue }
-        prove @overflows_at(other, mine, theirs)
-
-        // This sum may be too large in a key where no minimum is. A minimum within it doesn't fit
-        // either, so adding that up fails with the right key.
-        (first, second) = @minimum_sum_within(other, i, j)
-        _ = @minimums[first].plus(other.minimums[second])
-        never
-      }
-    }
+  if overflows.find_where(sum => not combined.accepts_total(sum.mine, sum.theirs)) is some(lost) {
+    // This sum may be too large in a key where no minimum is. A minimum within it doesn't fit
+    // either, and has the right key.
+    least = least_within(overflows, lost)
+    proof a_lost_sum_has_a_lost_minimum(self, other, combined, overflows, overflows[lost], least)
+    fail :too_large(least.key)
   }
 
   combined
@@ -291,77 +287,6 @@ pub fn Requirement.largest_insufficient(self) -> List<Ceiling<K>> {
   }
 
   highest_below(@minimums)
-}
-
-// Adds each bundle to each of the other's, and leaves out the sums that are too large to store.
-fn Requirement.sums_that_fit(self, other: Requirement<K>) -> Requirement<K> {
-  claim every holdings: Bundle<K> {
-    result.is_met_by(holdings) == any mine in @minimums { other.is_met_after(mine, holdings) }
-  }
-
-  var sums = Minimums<K>.empty()
-  for i, mine in @minimums {
-    invariant every holdings: Bundle<K> {
-      sums.is_met_by(holdings) == any done in @minimums[..i] { other.is_met_after(done, holdings) }
-    }
-
-    spec before = sums
-    for j, theirs in other.minimums {
-      invariant every holdings: Bundle<K> {
-        sums.is_met_by(holdings)
-          == (before.is_met_by(holdings)
-            or any done in other.minimums[..j] { holdings.contains_sum(mine, done) })
-      }
-
-      sum = mine.plus(theirs) catch _ { continue }
-      sums.accept(sum)
-    }
-  }
-
-  Requirement.of(sums)
-}
-
-// Given the positions of a bundle and of one of the other's, returns those of a pair whose sum is
-// within theirs, and is a minimum.
-fn Requirement.minimum_sum_within(self, other: Requirement<K>, i: Size, j: Size) -> (Size, Size) {
-  proved require i < @minimums.size, j < other.minimums.size
-  claim result.0 < @minimums.size and result.1 < other.minimums.size
-  claim is_sum_within(
-    @minimums[result.0],
-    other.minimums[result.1],
-    @minimums[i],
-    other.minimums[j],
-  )
-  claim @is_minimum_sum(other, @minimums[result.0], other.minimums[result.1])
-
-  // One pass is enough, since a sum that wasn't within the least so far isn't within a later one.
-  var first = i, second = j
-  for a, mine in @minimums {
-    invariant every done in @minimums[..a] {
-      every theirs in other.minimums {
-        not is_sum_less(done, theirs, @minimums[first], other.minimums[second])
-      }
-    }
-
-    for b, theirs in other.minimums {
-      invariant every done in @minimums[..a] {
-        every paired in other.minimums {
-          not is_sum_less(done, paired, @minimums[first], other.minimums[second])
-        }
-      }
-
-      invariant every done in other.minimums[..b] {
-        not is_sum_less(mine, done, @minimums[first], other.minimums[second])
-      }
-
-      if is_sum_within(mine, theirs, @minimums[first], other.minimums[second]) {
-        first = a
-        second = b
-      }
-    }
-  }
-
-  (first, second)
 }
 
 // This doesn't add the two, so it works even if their total is too large to store.
