@@ -6,6 +6,10 @@ import ./bundle { Amount, Bundle }
 // Wrong clues can only cost time.
 pub type Clues { positions: List<Size> }
 
+// The clues for each bundle of a list, by its position. Small bundles need none, so it has rows
+// only as far as the last one that does.
+pub type ClueTable { rows: List<Clues> }
+
 // With this many entries, it's quicker to try them all.
 const few = 4
 
@@ -48,4 +52,38 @@ pub inline fn Clues.all<K: Key + Copy + Owned>(
   }
 
   true
+}
+
+pub fn ClueTable.empty() -> ClueTable { ClueTable { rows: [] } }
+
+// Whether one of the bundles that this table is about is within another.
+pub fn ClueTable.is_any_within<K: Key + Copy + Owned>(
+  edit self,
+  bundles: [Bundle<K>],
+  other: Bundle<K>,
+) -> Bool {
+  claim result == any bundle in bundles { other.contains(bundle) }
+
+  for at, bundle in bundles {
+    if bundle.amounts.size <= few {
+      if other.contains(bundle) { return true }
+    } else {
+      @rows.grow_to(at + 1, Clues.empty())
+      if @rows[at].is_within(bundle, other) { return true }
+    }
+  }
+
+  false
+}
+
+// Keeps the clues for a bundle that's being put at the end of the list.
+pub fn ClueTable.add(edit self, at: Size, take clues: Clues) {
+  if clues.positions.is_empty() { return }
+  @rows.grow_to(at + 1, Clues.empty())
+  @rows[at] = clues
+}
+
+// Forgets the clues for a bundle that's been removed from the list.
+pub fn ClueTable.remove(edit self, at: Size) {
+  if at < @rows.size { _ = @rows.remove(at) }
 }

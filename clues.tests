@@ -30,3 +30,15 @@ test "a key that told two bundles apart is remembered once" {
 
   expect clues.positions == [100]
 }
+
+test "a table keeps each bundle's clues in its row" {
+  base = List.filled_by(10, key => (key, 1))
+  bundles = [Bundle<Int>.of([(20, 1)] + base), Bundle<Int>.of(base + [(21, 1)])]
+  var table = ClueTable.empty()
+  expect not table.is_any_within(bundles, Bundle<Int>.of(base))
+  expect table.rows.map(row => row.positions) == [[0], [10]]
+
+  table.remove(0)
+  expect table.rows.map(row => row.positions) == [[10]]
+  expect table.is_any_within(bundles[1..], bundles[1])
+}

@@ -6,7 +6,7 @@ must not panic
 
 import ./bundle
 import ./ceiling { any_allows, any_contains, are_distinct_maximums, highest_below }
-import ./clues { Clues }
+import ./clues { ClueTable }
 import ./minimums { Minimums }
 import ./offer
 import ./plan
@@ -106,9 +106,9 @@ pub fn Requirement.implies(self, other: Requirement<K>) -> Bool {
     if @is_met_by(holdings) { other.is_met_by(holdings) }
   }
 
-  var clues = other.no_clues()
+  var clues = ClueTable.empty()
   for bundle in @minimums {
-    if not other.is_met_using(edit clues, bundle) { return false }
+    if not clues.is_any_within(other.minimums, bundle) { return false }
   }
 
   true
@@ -139,7 +139,7 @@ pub fn Requirement.both(self, other: Requirement<K>) -> Requirement<K> {
     result.is_met_by(holdings) == (@is_met_by(holdings) and other.is_met_by(holdings))
   }
 
-  var combined = Minimums<K>.empty(), clues = other.no_clues()
+  var combined = Minimums<K>.empty(), clues = ClueTable.empty()
   for i, mine in @minimums {
     invariant every holdings: Bundle<K> {
       combined.is_met_by(holdings)
@@ -147,7 +147,7 @@ pub fn Requirement.both(self, other: Requirement<K>) -> Requirement<K> {
     }
 
     // If this bundle already meets both, pairing it could only make larger ones.
-    if other.is_met_using(edit clues, mine) {
+    if clues.is_any_within(other.minimums, mine) {
       combined.accept(mine)
       continue
     }
@@ -302,24 +302,6 @@ fn Requirement.of(take least: Minimums<K>) -> Requirement<K> {
   }
 
   Requirement { minimums: least.into_list() }
-}
-
-fn Requirement.no_clues(self) -> List<Clues> {
-  claim result.size == @minimums.size
-
-  List.filled(@minimums.size, Clues.empty())
-}
-
-// The same as `is_met_by`, but quicker over many calls. It has clues for each of the bundles.
-fn Requirement.is_met_using(self, edit clues: [Clues], holdings: Bundle<K>) -> Bool {
-  require clues.size == @minimums.size
-  claim result == @is_met_by(holdings)
-
-  for at, bundle in @minimums {
-    if clues[at].is_within(bundle, holdings) { return true }
-  }
-
-  false
 }
 
 // Whether two holdings together are enough. The sums here are exact, however large they are.
