@@ -5,6 +5,7 @@ part proofs/ceiling
 import random
 import ./bundle { Amount, Bundle }
 import ./clues { Clues }
+import ./stages { Stage, all_in, in_stages, keys_as_met }
 
 // A key that isn't listed is unlimited, since no amount of it would help. That's the opposite of a
 // bundle, so here a limit of zero is stored.
@@ -24,6 +25,10 @@ Ceiling<K: Key + Copy + Owned + Shown> is Shown {
 // This many ceilings are never a reason to start again.
 const too_few_to_matter = 32
 
+// No list is longer than this, so a try with this much patience never gives up. That's why the
+// restarts are sure to end.
+const endless_patience = 1 << 56
+
 // Returns none if the key is unlimited.
 pub fn Ceiling.limit(self, key: K) -> Amount? { @limits.get(key) }
 
@@ -42,79 +47,58 @@ pub fn Ceiling.contains(self, other: Ceiling<K>) -> Bool {
     if @limit(key) is some(limit) { other.limit(key) is some(lower) and lower <= limit }
   }
 
-  @limits.all((key, limit) => other.limit(key) is some(lower) and lower <= limit)
+  @limits.all((key, limit) => other.is_at_most(key, limit))
 }
 
 // Returns the highest ceilings that allow none of these bundles.
+//
+// Keys have no order of their own, and a few orders make far more ceilings along the way than the
+// rest do. So each round tries the order that they were met in, and then a shuffled one. A try
+// gives up if the ceilings pile up, and each round is twice as patient as the last.
 pub fn highest_below<K: Key + Copy + Owned>(bundles: [Bundle<K>]) -> List<Ceiling<K>> {
   claim are_highest_below(result, bundles)
 
-  // Keys have no order of their own, and a few orders make far more ceilings along the way than the
-  // rest do. So the order that they were met in takes turns with shuffled ones, and each turn gets
-  // further before it gives up. The seed is fixed, so that a call always gives the same list.
   met = keys_as_met(bundles)
+  as_met = in_stages(bundles, met)
+
+  // The seed is fixed, so that a call always gives the same list.
   var patience: Size = 2, rng = random.new(0)
   loop {
-    decreases (1 << 56) - patience
+    decreases endless_patience - patience
 
-    if rule_out_all(bundles, met, patience) is some(ceilings) { return ceilings }
+    if rule_out_all(as_met, patience) is some(ceilings) { return ceilings }
     var shuffled = copy met
     rng.shuffle(edit shuffled)
-    if rule_out_all(bundles, shuffled, patience) is some(ceilings) { return ceilings }
-    patience = min(2 * patience, 1 << 56)
+    if rule_out_all(in_stages(bundles, shuffled), patience) is some(ceilings) { return ceilings }
+    patience = min(2 * patience, endless_patience)
   }
 }
 
-fn keys_as_met<K: Key + Copy + Owned>(bundles: [Bundle<K>]) -> List<K> {
-  var keys = Set<K>()
-  for bundle in bundles {
-    for key, _ in bundle.amounts { keys.add(key) }
-  }
-
-  keys.keys()
-}
-
-// Takes the bundles in stages, by their last key and its amount. After each stage there are never
-// more ceilings than at the end, but partway through one there may be. It gives up if there are
-// over `patience` times as many as it knows that there have to be.
-fn rule_out_all<K: Key + Copy + Owned>(
-  bundles: [Bundle<K>],
-  keys: [K],
-  patience: Size,
-) -> List<Ceiling<K>>? {
-  claim if result is some(ceilings) { are_highest_below(ceilings, bundles) }
-  claim result is not none or patience < 1 << 56
-
-  var numbers = Map<K, Size>()
-  for number, key in keys { numbers[key] = number }
+// Makes one try, and returns none if it gives up.
+fn rule_out_all<K: Key + Copy + Owned>(stages: [Stage<K>], patience: Size) -> List<Ceiling<K>>? {
+  claim if result is some(ceilings) { are_highest_below(ceilings, all_in(stages)) }
+  claim result is not none or patience < endless_patience
 
   var ceilings: List<Ceiling<K>> = [Ceiling { limits: Map() }], clues = Clues.empty()
-  var stage: (Size, Amount)? = none, known = too_few_to_matter
+  var most_between_stages: Size = 0
+  for done, stage in stages {
+    invariant are_highest_below(ceilings, all_in(stages[..done]))
 
-  // A bundle with one key never adds to the ceilings, so it's cheapest while there's just one.
-  ordered = bundles.sorted_by(bundle => (bundle.amounts.size > 1, last_key_first(bundle, numbers)))
-  for at, bundle in ordered {
-    invariant are_highest_below(ceilings, ordered[..at])
+    most_between_stages = max(most_between_stages, ceilings.size)
+    for at, bundle in stage {
+      invariant are_highest_below(ceilings, all_in(stages[..done]) + stage[..at])
 
-    last: (Size, Amount)? = last_key_first(bundle, numbers).first()
-    if last != stage {
-      stage = last
-      known = max(known, ceilings.size)
+      if have_piled_up(ceilings.size, most_between_stages, patience) { return none }
+      rule_out(edit ceilings, bundle, edit clues)
     }
-
-    if ceilings.size / known > patience { return none }
-    rule_out(edit ceilings, bundle, edit clues)
   }
 
   ceilings
 }
 
-// A bundle's amounts, each with the number of its key.
-fn last_key_first<K: Key + Copy + Owned>(
-  bundle: Bundle<K>,
-  numbers: Map<K, Size>,
-) -> List<(Size, Amount)> {
-  bundle.amounts.filter_map((key, amount) => (try numbers.get(key), amount)).sorted().reversed()
+// Whether there are over `patience` times as many ceilings as the answer is known to need.
+fn have_piled_up(count: Size, needed: Size, patience: Size) -> Bool {
+  count / max(needed, too_few_to_matter) > patience
 }
 
 // Lowers the ceilings just enough that none allows the bundle. What its claims need is a condition
@@ -188,7 +172,7 @@ fn lowered_at<K: Key + Copy + Owned>(
   lowered
 }
 
-// Whether one of the rivals, apart from the one at `except`, contains a ceiling.
+// Whether one of the rivals, apart from the one at `skipped`, contains a ceiling.
 fn has_higher<K: Key + Copy + Owned>(
   ceilings: [Ceiling<K>],
   rivals: [Size],
@@ -224,6 +208,10 @@ inline fn positions_where<K: Key + Copy + Owned>(
   positions
 }
 
+inline fn Ceiling.is_at_most(self, key: K, limit: Amount) -> Bool {
+  @limit(key) is some(own) and own <= limit
+}
+
 // The most of a key that this ceiling allows.
 fn Ceiling.height(self, key: K) -> Amount { @limit(key) else Int.max_value() }
 
@@ -240,7 +228,7 @@ fn Ceiling.lowered(self, key: K, limit: Amount) -> Ceiling<K> {
 inline fn Ceiling.contains_using(self, edit clues: Clues, other: Ceiling<K>) -> Bool {
   claim result == @contains(other)
 
-  clues.all(@limits, (key, limit) => other.limit(key) is some(lower) and lower <= limit)
+  clues.all(@limits, (key, limit) => other.is_at_most(key, limit))
 }
 
 pub spec fn any_allows<K: Key + Copy + Owned>(ceilings: [Ceiling<K>], holdings: Bundle<K>) -> Bool {
