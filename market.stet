@@ -7,7 +7,7 @@ import ./bundle { Amount, Bundle }
 import ./choice { is_choice, total_of }
 import ./contest { Contest, are_for }
 import ./enough { Requirement }
-import ./offer { Offer, are_valid, is_in_range }
+import ./offer { PriceList }
 import ./resource { Resource, Total, are_distinct, are_the_resources, resources_of, unlimited }
 import ./score { Score, most_points, points }
 
@@ -24,13 +24,10 @@ pub type Market<K: Key + Copy + Owned> {
 // The most that the jobs could use of a key, and whether more than one of them could use any.
 data Demand { most: Total = 0, is_shared: Bool = false }
 
-// The offers have to be valid.
-pub fn Market.of(jobs: [Requirement<K>], holdings: Bundle<K>, offers: [Offer<K>]) -> Market<K> {
-  require offers.all(offer => is_in_range(offer))
-  proved require are_valid(offers)
-  claim are_the_resources(result.resources, jobs, holdings, offers)
+pub fn Market.of(jobs: [Requirement<K>], holdings: Bundle<K>, prices: PriceList<K>) -> Market<K> {
+  claim are_the_resources(result.resources, jobs, holdings, prices.offers)
 
-  resources = resources_of(jobs, holdings, offers)
+  resources = resources_of(jobs, holdings, prices)
   var by_key = Map<K, Resource<K>>()
   for resource in resources { by_key[resource.key] = resource }
 
@@ -110,12 +107,12 @@ pub fn Market.leave_out(self, job: Requirement<K>, edit contests: [Contest<K>]) 
   }
 }
 
-fn Market.demands_of(self, jobs: [Requirement<K>]) -> Map<K, Demand> {
+fn Market.demands_of(self, jobs: [Requirement<K>]) -> Map<read K, Demand> {
   claim every key: K {
     is_demand(result.get(key) else Demand {}, @resources, jobs, key)
   }
 
-  var demands = Map<K, Demand>()
+  var demands = Map<read K, Demand>()
   for at, job in jobs {
     invariant every _, demand in demands { demand.most <= at * Int.max_value() }
     invariant every key: K {
@@ -152,6 +149,7 @@ fn Market.peaks_of(self, job: Requirement<K>) -> Map<read K, Amount> {
   }
 
   var peaks = Map<read K, Amount>()
+  peaks.reserve(job.bundles().size)
   for at, bundle in job.bundles() {
     invariant every key: K {
       (peaks.get(key) else 0) == most_in(@resources, job.bundles()[..at], key)

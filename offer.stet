@@ -23,14 +23,19 @@ PlanError<K: Owned + Shown> is Shown {
   }
 }
 
-// Fails for the first offer that has to be refused.
-pub fn check_offers<K: Key + Copy + Owned>(offers: [Offer<K>]) fails PlanError<K> {
-  claim if succeeds { offers.all(offer => is_in_range(offer)) }
+// Offers that have been checked. The `where` repeats a part of the claim for importers (see
+// enough.stet).
+pub type PriceList<K: Key + Copy + Owned> { pub readonly offers: List<Offer<K>> }
+  where offers.all(offer => is_in_range(offer))
+  claim are_valid(@offers)
 
+// Fails for the first offer that has to be refused.
+pub fn PriceList.of(offers: [Offer<K>]) -> PriceList<K> fails PlanError<K> {
+  claim if succeeds { identical(result.offers, offers) }
   claim succeeds == are_valid(offers)
   claim if fails error { is_first_fault(offers, error) }
 
-  var offered = Set<K>()
+  var offered = Set<read K>()
   for at, offer in offers {
     invariant are_valid(offers[..at])
     invariant every key: K {
@@ -39,17 +44,21 @@ pub fn check_offers<K: Key + Copy + Owned>(offers: [Offer<K>]) fails PlanError<K
 
     if offer.price < 0 { fail :negative_price(offer.key) }
     if offer.limit is some(limit) and limit < 0 { fail :negative_limit(offer.key) }
-    if offered.has(offer.key) { fail :second_offer(offer.key) }
-    offered.add(offer.key)
+    if not offered.add(offer.key) { fail :second_offer(offer.key) }
+  }
+
+  PriceList { offers }
+}
+
+// The same offers, with no more of some keys for sale than a bundle can hold.
+pub inline fn PriceList.capped_where(self, is_capped: pure fn(K) -> Bool) -> PriceList<K> {
+  PriceList {
+    offers: @offers.map(offer => if is_capped(offer.key) { capped(offer) } else { offer }),
   }
 }
 
-// `are_valid` says this too, but guards can't rely on it in a program that imports the package.
-pub fn is_in_range<K: Owned>(offer: Offer<K>) -> Bool {
-  offer.price >= 0 and (offer.limit else 0) >= 0
-}
+fn is_in_range<K: Owned>(offer: Offer<K>) -> Bool { offer.price >= 0 and (offer.limit else 0) >= 0 }
 
-// The same offer, with no more for sale than a bundle can hold.
 pub fn capped<K: Copy + Owned>(offer: Offer<K>) -> Offer<K> {
   Offer { ..offer, limit: offer.limit else Int.max_value() }
 }

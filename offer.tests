@@ -1,14 +1,14 @@
 import ./test/helpers/samples { offer }
 
 test "a price or a limit may be 0, and there may be no offers" {
-  expect check_offers([offer("small", 0), offer("large", 25, 0), offer("gpu", 0, 0)]) succeeds
-  expect check_offers(List<Offer<Text>>()) succeeds
+  expect PriceList.of([offer("small", 0), offer("large", 25, 0), offer("gpu", 0, 0)]) succeeds
+  expect PriceList.of(List<Offer<Text>>()) succeeds
 }
 
 test "the first offer that's at fault is refused, whatever is wrong with later ones" {
-  expect check_offers([offer("a", 1), offer("b", -1), offer("a", 1)]) fails :negative_price("b")
-  expect check_offers([offer("a", 1, -1), offer("b", -1)]) fails :negative_limit("a")
-  expect check_offers([
+  expect PriceList.of([offer("a", 1), offer("b", -1), offer("a", 1)]) fails :negative_price("b")
+  expect PriceList.of([offer("a", 1, -1), offer("b", -1)]) fails :negative_limit("a")
+  expect PriceList.of([
     offer("a", 1),
     offer("b", 1),
     offer("a", 2),
@@ -17,8 +17,8 @@ test "the first offer that's at fault is refused, whatever is wrong with later o
 }
 
 test "an offer with several faults is refused for its price, and then for its limit" {
-  expect check_offers([offer("a", 1), offer("a", -1, -1)]) fails :negative_price("a")
-  expect check_offers([offer("a", 1), offer("a", 1, -1)]) fails :negative_limit("a")
+  expect PriceList.of([offer("a", 1), offer("a", -1, -1)]) fails :negative_price("a")
+  expect PriceList.of([offer("a", 1), offer("a", 1, -1)]) fails :negative_limit("a")
 }
 
 test "an error prints its reason and its key" {

@@ -7,7 +7,7 @@ import ./choice {
   buys_too_much, can_buy, cost_of, is_allowed, is_best, is_cheapest, to_buy, total_of,
 }
 import ./enough { Requirement }
-import ./offer { Offer, PlanError, are_valid, capped, check_offers, is_first_fault, is_in_range }
+import ./offer { Offer, PlanError, PriceList, are_valid, capped, is_first_fault }
 import ./search { best_choice }
 
 // It has one bundle for each job, in the jobs' order. The purchase is what those need beyond the
@@ -89,26 +89,19 @@ pub fn Plan.cheapest(jobs: [Requirement<K>], holdings: Bundle<K>, offers: [Offer
     }
   }
 
-  check_offers(offers)
-  best = try best_choice(jobs, holdings, offers)
+  prices = PriceList.of(offers)
+  best = try best_choice(jobs, holdings, prices)
   cost = best.cost else fail :cost_too_large
   (purchase, left) = supply(best.bundles, holdings) catch :amount_too_large(key) {
     // Another choice may cost the same and fit. Ask again as if no more than that were for sale.
-    all_capped = offers.map(offer => capped(offer))
-    prove every rival: List<Bundle<K>> {
-      cost_of(rival, holdings, all_capped) == cost_of(rival, holdings, offers)
-        and can_buy(rival, holdings, all_capped)
-          == (can_buy(rival, holdings, offers) and not buys_too_much(rival, holdings))
-    } by {
-      capping_rules_out_large_amounts(rival, holdings, offers, all_capped)
-    }
-
+    all_capped = prices.capped_where(_ => true)
+    proof capping_rules_out_large_amounts(holdings, offers, all_capped.offers)
     if choice_at_cost(jobs, holdings, all_capped, cost) is some(bundles) {
       (bought, unused) = supply(bundles, holdings)
       return Plan { bundles, purchase: bought, cost, left: unused }
     }
 
-    fail :amount_too_large(unavoidable_key(jobs, holdings, offers, best.bundles, cost) else key)
+    fail :amount_too_large(unavoidable_key(jobs, holdings, prices, best.bundles, cost) else key)
   }
 
   Plan { bundles: best.bundles, purchase, cost, left }
@@ -163,11 +156,10 @@ fn supply<K: Key + Copy + Owned>(
 fn choice_at_cost<K: Key + Copy + Owned>(
   jobs: [Requirement<K>],
   holdings: Bundle<K>,
-  offers: [Offer<K>],
+  prices: PriceList<K>,
   cost: Amount,
 ) -> List<Bundle<K>>? {
-  require offers.all(offer => is_in_range(offer))
-  proved require are_valid(offers)
+  spec offers = prices.offers
   claim if result is some(bundles) {
     is_best(jobs, bundles, holdings, offers) and cost_of(bundles, holdings, offers) == cost
   }
@@ -178,7 +170,7 @@ fn choice_at_cost<K: Key + Copy + Owned>(
     }
   }
 
-  best = try best_choice(jobs, holdings, offers)
+  best = try best_choice(jobs, holdings, prices)
   if best.cost == cost { best.bundles } else { none }
 }
 
@@ -187,19 +179,17 @@ fn choice_at_cost<K: Key + Copy + Owned>(
 fn unavoidable_key<K: Key + Copy + Owned>(
   jobs: [Requirement<K>],
   holdings: Bundle<K>,
-  offers: [Offer<K>],
+  prices: PriceList<K>,
   cheapest: [Bundle<K>],
   cost: Amount,
 ) -> K? {
-  require offers.all(offer => is_in_range(offer))
-  proved require are_valid(offers)
   claim if result is some(key) { to_buy(cheapest, holdings, key) > Int.max_value() }
 
-  for suspect in offers {
+  for suspect in prices.offers {
     used = cheapest.sum(bundle => i128(bundle.amount(suspect.key)))
     if used - holdings.amount(suspect.key) <= Int.max_value() { continue }
 
-    stricter = offers.map(offer => if offer.key == suspect.key { capped(offer) } else { offer })
+    stricter = prices.capped_where(key => key == suspect.key)
     if choice_at_cost(jobs, holdings, stricter, cost) is none { return suspect.key }
   }
 

@@ -5,7 +5,7 @@ part proofs/resource
 import ./bundle { Amount, Bundle }
 import ./choice { can_buy, cost_of, is_choice, to_buy, total_of }
 import ./enough { Requirement }
-import ./offer { Offer, are_valid, is_in_range }
+import ./offer { Offer, PriceList, are_valid }
 
 // No list is long enough for its amounts to add up to this.
 pub const unlimited: i128 = 1 << 120
@@ -21,14 +21,13 @@ pub data Resource<K: Owned> { key: K, held: Amount, price: Amount, capacity: Tot
 pub fn resources_of<K: Key + Copy + Owned>(
   jobs: [Requirement<K>],
   holdings: Bundle<K>,
-  offers: [Offer<K>],
+  prices: PriceList<K>,
 ) -> List<Resource<K>> {
-  require offers.all(offer => is_in_range(offer))
-  proved require are_valid(offers)
+  spec offers = prices.offers
   claim are_distinct(result) and are_the_resources(result, jobs, holdings, offers)
 
   var unlisted = keys_of(jobs), resources = List<Resource<K>>()
-  for at, offer in offers {
+  for at, offer in prices.offers {
     invariant every key: K {
       unlisted.has(key) == (is_used(jobs, key) and not is_offered(offers[..at], key))
     }
@@ -85,10 +84,10 @@ pub fn resources_of<K: Key + Copy + Owned>(
   resources
 }
 
-fn keys_of<K: Key + Copy + Owned>(jobs: [Requirement<K>]) -> Set<K> {
+fn keys_of<K: Key + Copy + Owned>(jobs: [Requirement<K>]) -> Set<read K> {
   claim every key: K { result.has(key) == is_used(jobs, key) }
 
-  var keys = Set<K>()
+  var keys = Set<read K>()
   for i, job in jobs {
     invariant every key: K { keys.has(key) == is_used(jobs[..i], key) }
 

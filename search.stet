@@ -14,7 +14,7 @@ import ./enough { Requirement }
 import ./market {
   Market, is_scarce, is_usable, is_usable_choice, most_in, most_over, scarce_in, within_the_most,
 }
-import ./offer { Offer, are_valid, is_in_range }
+import ./offer { Offer, PriceList }
 import ./proofs/ranking {
   describes, dominates, is_no_worse, others_could_use, overlaps, rank, units,
 }
@@ -35,14 +35,13 @@ type Step<K: Key + Copy + Owned> = Draft<Frozen<Bundle<K>>>
 // has to make several times as many before they're pruned partway through it.
 const too_few_to_prune_early = 1000
 
-// Returns none if no choice is within the offers, which have to be valid.
+// Returns none if no choice is within the offers.
 pub fn best_choice<K: Key + Copy + Owned>(
   jobs: [Requirement<K>],
   holdings: Bundle<K>,
-  offers: [Offer<K>],
+  prices: PriceList<K>,
 ) -> Choice<K>? {
-  require offers.all(offer => is_in_range(offer))
-  proved require are_valid(offers)
+  spec offers = prices.offers
   claim if result is some(best) {
     is_allowed(jobs, best.bundles, holdings, offers)
       and is_exactly(best.cost, cost_of(best.bundles, holdings, offers))
@@ -59,7 +58,7 @@ pub fn best_choice<K: Key + Copy + Owned>(
     }
   }
 
-  market = Market.of(jobs, holdings, offers)
+  market = Market.of(jobs, holdings, prices)
   best = try cheapest_in(market, jobs)
   proof the_cheapest_buys_nothing_needless(best, market.resources, jobs, holdings, offers)
   best
