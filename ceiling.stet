@@ -101,8 +101,7 @@ fn have_piled_up(count: Size, needed: Size, patience: Size) -> Bool {
   count / max(needed, too_few_to_matter) > patience
 }
 
-// Lowers the ceilings just enough that none allows the bundle. What its claims need is a condition
-// and not a `proved require`, since a program that imports this package would have to prove that.
+// Lowers the ceilings just enough that none allows the bundle.
 fn rule_out<K: Key + Copy + Owned>(
   edit ceilings: List<Ceiling<K>>,
   bundle: Bundle<K>,
@@ -120,13 +119,9 @@ fn rule_out<K: Key + Copy + Owned>(
       has_ways_apart_from(_rest, lowered, ceilings, bundle)
     }
 
-    // Nothing falls short of 0. Bundle claims not to store one, but a program that imports this
-    // package can't use that claim to prove that the limit is an Amount.
-    if amount > 0 {
-      more = lowered_at(ceilings, too_high, key, amount - 1, edit clues)
-      proof one_more_key(lowered, more, ceilings, too_high, bundle, key)
-      lowered.append(more)
-    }
+    more = lowered_at(ceilings, too_high, key, amount - 1, edit clues)
+    proof one_more_key(lowered, more, ceilings, too_high, bundle, key)
+    lowered.append(more)
   }
 
   spec before = ceilings

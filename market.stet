@@ -101,8 +101,7 @@ pub fn Market.leave_out(self, job: Requirement<K>, edit contests: [Contest<K>]) 
   if contests.is_empty() { return }
   peaks = @peaks_of(job)
   for edit contest in contests {
-    // The difference is never negative, so `max` changes nothing. It's there because a program
-    // that imports this package can't use that fact to show that it won't panic.
+    // The `max` is for importers (see enough.stet).
     contest.others = max(contest.others - (peaks.get(contest.resource.key) else 0), 0)
   }
 }
@@ -133,8 +132,7 @@ fn Market.demands_of(self, jobs: [Requirement<K>]) -> Map<read K, Demand> {
       edit demand = demands.get_or_insert(key, Demand {})
       if demand.most > 0 and peak > 0 { demand.is_shared = true }
 
-      // The sum is proved never to reach the limit, so `min` changes nothing. It's there because a
-      // program that imports this package can't use that proof to show that it won't panic.
+      // The `min` is for importers (see enough.stet).
       demand.most = min(demand.most + peak, unlimited)
     }
   }
