@@ -3,7 +3,7 @@
 part proofs/draft
 
 import ./contest { Contest, Usage }
-import ./score { Score, more_units_score_more, most_points, points, points_add_up }
+import ./score { Score, most_points, points }
 
 // What some jobs take, how much that uses of each scarce resource, and its score.
 pub data Draft<Picks: Owned> { picks: Picks, used: Usage, score: Score }

@@ -8,9 +8,9 @@ pub module
 // - A claim can't always show that a number is in its type's range, since it was proved for other
 //   keys. So a few places restate one in a way that changes no answer, and are marked "for
 //   importers": PriceList's `where`, a `min` in `demands_of` and a `max` in `leave_out`.
-// - The importer has to prove every `proved require` too. So a new one can break an importer while
-//   the package itself still proves. Write `claim if condition { … }` instead, as `rule_out` does,
-//   or put the condition in a type.
+// - The importer has to prove every `proved require` too. So a new one can break an importer
+//   while the package itself still proves. Instead, make the condition a part of the claim, as
+//   `rule_out` does, or put it in a type.
 //
 // test/importer.sh finds out whether an importer still proves. Also run slow/importer.sh, which
 // has harder key types, after a change to a guard, a `require` or a lemma.

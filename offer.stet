@@ -50,7 +50,7 @@ pub fn PriceList.of(offers: [Offer<K>]) -> PriceList<K> fails PlanError<K> {
   PriceList { offers }
 }
 
-// The same offers, with no more of some keys for sale than a bundle can hold.
+// The same offers, with those for some keys capped.
 pub inline fn PriceList.capped_where(self, is_capped: pure fn(K) -> Bool) -> PriceList<K> {
   PriceList {
     offers: @offers.map(offer => if is_capped(offer.key) { capped(offer) } else { offer }),
@@ -59,6 +59,7 @@ pub inline fn PriceList.capped_where(self, is_capped: pure fn(K) -> Bool) -> Pri
 
 fn is_in_range<K: Owned>(offer: Offer<K>) -> Bool { offer.price >= 0 and (offer.limit else 0) >= 0 }
 
+// The same offer, with no more for sale than a bundle can hold.
 pub fn capped<K: Copy + Owned>(offer: Offer<K>) -> Offer<K> {
   Offer { ..offer, limit: offer.limit else Int.max_value() }
 }

@@ -3,7 +3,7 @@
 part proofs/resource
 
 import ./bundle { Amount, Bundle }
-import ./choice { can_buy, cost_of, is_choice, to_buy, total_of }
+import ./choice { can_buy, cost_of, is_choice, total_of }
 import ./enough { Requirement }
 import ./offer { Offer, PriceList, are_valid }
 

@@ -11,14 +11,10 @@ import ./choice { buys_less, cost_of, is_allowed, is_best, is_choice, total_of }
 import ./contest { Contest, Usage, are_for, is_usage }
 import ./draft { Draft, beats, beats_itself, is_pruned, worth_keeping }
 import ./enough { Requirement }
-import ./market {
-  Market, is_scarce, is_usable, is_usable_choice, most_in, most_over, scarce_in, within_the_most,
-}
+import ./market { Market, is_usable, is_usable_choice, most_over, scarce_in, within_the_most }
 import ./offer { Offer, PriceList }
-import ./proofs/ranking {
-  describes, dominates, is_no_worse, others_could_use, overlaps, rank, units,
-}
-import ./resource { Resource, Total, Unbounded, are_the_resources, charge, fits }
+import ./proofs/ranking { describes, dominates, is_no_worse, others_could_use, overlaps, units }
+import ./resource { Resource, are_the_resources, charge, fits }
 import ./score { Score, most_points, per_cost, points }
 
 // A bundle for each job, and what they cost. That's none if it's too large.

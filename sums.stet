@@ -61,6 +61,7 @@ pub fn add_each_pair<K: Key + Copy + Owned>(
   (sums, overflows)
 }
 
+// The key that `plus` would fail with, if any. This finds it without copying a bundle.
 fn too_large_in_sum<K: Key + Copy + Owned>(mine: Bundle<K>, theirs: Bundle<K>) -> read K? {
   claim if result is some(key) {
     mine.amount(key) + theirs.amount(key) > Int.max_value()

@@ -63,4 +63,5 @@ fn Totals.contains(self, other: Totals<K>) -> Bool {
     and other.fitting.amounts.all((key, amount) => @total(key) >= amount)
 }
 
+// This is what the claims call `amount`. It's inline, since every pair of totals may be compared.
 inline fn Totals.total(self, key: K) -> i128 { @too_large.get(key) else @fitting.amount(key) }

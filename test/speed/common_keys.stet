@@ -2,7 +2,7 @@
 
 import random
 import ../helpers/checks { check, in_under }
-import ../helpers/samples { Need, Stock, one, stock }
+import ../helpers/samples { Need, one, stock }
 
 fn packages(name: Str, count: Size) -> List<(Text, Int)> {
   List.filled_by(count, i => ("{name} {i}", 1))
