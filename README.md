@@ -1,7 +1,12 @@
 # enough
-A Stet package for requirements that any of several minimum bundles can meet, such as "four small machines, or one large machine and a license". It combines them, works out what's still missing, finds the largest holdings that would fall short, and plans the cheapest purchase for a list of jobs.
+This Stet package is for requirements that any of several minimum bundles can meet, such as "four small machines, or one large machine and a license". You state each requirement as bundles of whole-number resources. The package can then:
+- combine requirements, whether they share resources or each use up their own
+- work out what's still missing, given what's on hand
+- find the largest holdings that would still fall short
+- rename keys, so that lists which use different names can be used together
+- plan the cheapest purchase for a list of jobs
 
-Add it to your project with `stet add PATH_TO_THIS_FOLDER local/enough`.
+Add it to your project with `stet add PATH_TO_THIS_FOLDER local/enough`. This program states two requirements, combines them, and asks what's missing. The comments show what it prints.
 
 ```stet
 import local/enough { Bundle, Requirement }
@@ -127,22 +132,36 @@ A plan buys nothing needless, even at a price of 0. Other ties may go either way
 The jobs' total need may pass the largest Int, and so may the cost of a bundle that isn't taken.
 
 ## Size
-`both` and `then` can list a bundle for every pair, so 12 independent choices between two things make 4,096 bundles. The ceilings can multiply in the same way. There's no limit on that, so bound the requirements that you take from strangers.
+**The package sets no limit on time or memory, and a small input can take minutes.** So bound the requirements and jobs that you take from strangers. The times here were measured in an optimized build, for the call alone.
 
-The times here were measured in an optimized build, for the call alone.
+### Calls that can be slow
+| Call | When it's slow | What helps |
+|-|-|-|
+| `both`, `then` | They can list a bundle for every pair, so 12 independent choices between two things make 4,096 bundles. They try every pair even if the answer is small, so two lists of a thousand take seconds at least | Keep the lists short |
+| `both`, `then` | They keep a pair's bundle until a smaller one turns up. If the bundles that make the others needless come last, two lists of 200 can take over ten seconds, and two of 400 take minutes | State those bundles first |
+| `largest_insufficient` | The ceilings can multiply as bundles do, and it may hold more along the way than it returns | Keep to a few keys in each bundle |
+| `plus` in a loop | Each call copies the total so far, so 100,000 keys take a minute or more | Add up many lines with one `Bundle.of` |
+| `Plan.cheapest` | The jobs compete for several [scarce keys](#planning-times), which can take exponential time and memory | List first the jobs that have no choice, and keep together those that want the same keys |
+| `Plan.cheapest` | The jobs compete for one scarce key, in amounts that make millions of different totals, or hundreds of jobs make hundreds of thousands | State the amounts in coarser units |
 
-Each new bundle is compared with those kept so far, so making a list of a thousand takes some 20 ms, and one of ten thousand takes a second or two. Keys that the bundles have in common add little to that, wherever they come, but each bundle holds its own copy of them. With a base of 200 keys, those 4,096 bundles take about a second to build, and half a second to compare with `==`. With 1,000 keys, building them takes two or three seconds. A small answer doesn't always mean a quick call:
-- `both` and `then` try every pair, so two lists of a thousand take seconds at least. They also keep a pair's bundle until a smaller one turns up. If the bundles that make the others needless come last, two lists of 200 can take over ten seconds, and two of 400 take minutes.
-- `largest_insufficient` goes through the ceilings so far for each bundle, and may compare them with each other. With a few keys in each bundle, 50 bundles with 500 ceilings take some 10 ms in any order, and 2,000 such bundles can take a second. It may hold more ceilings along the way than it returns, but for such bundles that can't grow exponentially. For bundles with many keys there's no such promise.
+### Requirements and bundles
+Each new bundle is compared with those kept so far. So making a list of a thousand takes some 20 ms, and one of ten thousand takes a second or two.
 
-`plus`, `union` and `without` each make a new bundle, so they take time for all its keys. Add up many lines with one `Bundle.of`, since a `plus` for each of 100,000 keys takes a minute or more. Renaming a bundle takes time for each of its keys, however long the table is: some 20 ms for 100,000 Text keys. Renaming a requirement also makes a new list, as above.
+Keys that the bundles have in common add little to that, wherever they come, but each bundle holds its own copy of them. With a base of 200 keys, 4,096 bundles take about a second to build, and half a second to compare with `==`. With 1,000 keys, building them takes two or three seconds.
 
-`Plan.cheapest` first sets aside each bundle that needs more than is held and for sale. If that leaves some job with none, the answer is `none` at once. The time then depends on how many keys are **scarce**. A key is scarce if two or more jobs could use it, and together they could use more than is held and for sale, or some is held and they could use more than that. It counts even if a cheapest plan uses none of it.
-- **With nothing scarce,** the time grows with the size of the input: the keys of all the bundles, and the offers.
-- **With one scarce key,** it keeps a partial plan for each total of that key that could still turn out best. The time grows with the number of those totals times the number of bundles, at about 0.1 s for each million, though a job's bundles count as one if they use the same amount of it. So it's slow if **the amounts are so large and varied that they make millions of different totals**, or if hundreds of jobs make hundreds of thousands.
-- **If the jobs compete for several scarce keys,** it can take exponential time and memory, and there's no limit on that. The prices and the order of the jobs matter too. It helps to list first the jobs that have no choice, and to keep together those that want the same keys. Each scarce key also adds a little time for every bundle.
+`largest_insufficient` goes through the ceilings so far for each bundle, and may compare them with each other. With a few keys in each bundle and few ceilings, it has been quick in every order that was tried: 50 bundles with 500 ceilings take some 10 ms, and 2,000 such bundles can take a second. That's only tested, and no bound on its work is proved. Bundles with many keys may be much slower.
 
-In the first rows, job i is `{small: 2 + i % 7}` or `{large: 1 + i % 3, license: 1 + i % 2}` or `{gpu: 1 + i % 2, ram: 1 + i % 9}`, at the usual prices of 10, 25, 20, 30 and 3. H is `{small: 20, large: 6, license: 4, gpu: 4, ram: 16}`.
+`plus`, `union` and `without` each make a new bundle, so they take time for all its keys. So does renaming a bundle, however long the table is: 100,000 Text keys take some 20 ms. Renaming a requirement also makes a new list, as above.
+
+### Planning times
+`Plan.cheapest` first sets aside each bundle that needs more than is held and for sale. If that leaves some job with none, the answer is `none` at once.
+
+The time then depends on how many keys are **scarce**. A key is scarce if two or more jobs could use it, and together they could use more than is held and for sale, or some is held and they could use more than that. It counts even if a cheapest plan uses none of it.
+- **With nothing scarce,** the time grows with the size of the input, which is the keys of all the bundles and the offers.
+- **With one scarce key,** it keeps a partial plan for each total of that key that could still turn out best. The time grows with the number of those totals times the number of bundles, at about 0.1 s for each million. A job's bundles count as one if they use the same amount of the key.
+- **With several scarce keys,** it can take exponential time and memory. The prices and the order of the jobs matter too, and each scarce key adds a little time for every bundle.
+
+The first rows below use the numbered jobs, where job i is `{small: 2 + i % 7}` or `{large: 1 + i % 3, license: 1 + i % 2}` or `{gpu: 1 + i % 2, ram: 1 + i % 9}`, at the usual prices of 10, 25, 20, 30 and 3. H is `{small: 20, large: 6, license: 4, gpu: 4, ram: 16}`.
 
 | Jobs | Holdings | For sale | Time |
 |-|-|-|-|
@@ -200,13 +219,32 @@ If the plan that it finds would buy too much of something, it searches again for
 **Where the proofs stop.** They're checked for Text keys, and other key types are only tested. They say nothing about time or memory, so nothing under [Size](#size) is proved, and even a small input can take minutes. No rule is left to a check at run time.
 
 ## What's only tested
-- What's printed, for bundles, requirements, ceilings, plans and errors.
-- That a program with `must not panic` can use the package. Such a program has to prove that for itself, and it's tried with every call, for Text and record keys. slow/importer.sh adds byte and list keys.
-- Other key types. Variant keys are compared with two models: one tries all the holdings in a small world, and the other follows chains of operations with amounts up to the largest Int. Int keys are tried on thousands of bundles, and records, tuples, optionals and lists on one small job.
-- Plans with variant keys, against a model that tries every choice of bundles, with amounts and prices up to the largest Int.
-- That the same call gives the same plan, which reason is given for an offer with several faults, and that `amount_too_large` names a key that's too large in every cheapest plan, if there is one.
-- That the 30 jobs with H, and the 1,000 with nothing, each take under a second, and so does renaming 100,000 keys.
-- That plans take under 3 s with many bundles and nothing scarce, and with one scarce key that makes tens of thousands of totals, and under a second with big jobs that can't be supplied. That thousands of bundles with 200 keys in common take under 5 s in each call that compares them. Each is tried on set cases and on drawn ones.
-- How long `largest_insufficient` takes on up to hundreds of bundles of two to four keys, in random orders and in orders that were built to be hard.
+**Answers**
+- Tests check how bundles, requirements, ceilings, plans and errors print.
+- Variant keys are compared with three models. One tries all the holdings in a small world, one follows chains of operations, and one plans by trying every choice of bundles. The last two use numbers up to the largest Int.
+- Int keys are tried on thousands of bundles. Records, tuples, optionals and lists are tried on one small job.
+- Tests check that the same call gives the same plan, and which reason is given for an offer with several faults. They also check that `amount_too_large` names a key that's too large in every cheapest plan, if there is one.
+
+**Programs that mustn't panic**
+
+A program with `must not panic` has to prove that again for its own key type. test/importer.sh tries that with every call, for Text and record keys, and slow/importer.sh adds byte and list keys.
+
+**Speed**
+- Planning the 30 jobs with H, or the 1,000 with nothing, takes under a second. So does renaming 100,000 keys, and planning with big jobs that can't be supplied.
+- Plans take under 3 s with many bundles and nothing scarce, and with one scarce key that makes tens of thousands of totals.
+- Each call that compares bundles takes under 5 s on thousands of them with 200 keys in common.
+- `largest_insufficient` finishes quickly on up to hundreds of bundles of two to four keys, in random orders and in orders that were built to be hard.
 
 The other times were measured by hand.
+
+## Where things are
+| Job | Files |
+|-|-|
+| What callers import | enough.stet has Requirement, and names the types from bundle.stet, ceiling.stet, offer.stet and plan.stet |
+| Combining and renaming | minimums.stet keeps the minimum bundles, and clues.stet speeds up their comparisons. sums.stet serves `then`, and totals.stet serves `renamed` |
+| Finding ceilings | ceiling.stet does the search, and stages.stet orders the bundles for it |
+| Planning | plan.stet calls search.stet. That gets the scarce keys from market.stet and resource.stet, and compares partial plans with draft.stet, contest.stet and score.stet |
+
+**Proofs.** The files at the top have the code that runs, and what's promised to callers: the claims, and the terms that the public ones are written in. choice.stet has those terms for plans, and proved.stet has the laws that compare several calls. Every other term and lemma is in proofs/, where proofs/x.stet belongs to x.stet, or else says what it's for. Before you add a `proved require`, read the warning at the top of enough.stet.
+
+**Tests.** x.tests checks x.stet from the inside, and the files in tests/ use the package as a caller would. `stet test` runs both kinds. test/ has scripts, which time the optimized code and try an importer, and run only with `stet test --scripts`. test/helpers/ has the samples and checks that they all share. The script in slow/ is run by hand.
