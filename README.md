@@ -142,7 +142,7 @@ The jobs' total need may pass the largest Int, and so may the cost of a bundle t
 | `largest_insufficient` | The ceilings can multiply as bundles do, and it may hold more along the way than it returns | Keep to a few keys in each bundle |
 | `plus` in a loop | Each call copies the total so far, so 100,000 keys take a minute or more | Add up many lines with one `Bundle.of` |
 | `Plan.cheapest` | The jobs compete for several [scarce keys](#planning-times), which can take exponential time and memory | List first the jobs that have no choice, and keep together those that want the same keys |
-| `Plan.cheapest` | The jobs compete for one scarce key, in amounts that make millions of different totals, or hundreds of jobs make hundreds of thousands | State the amounts in coarser units |
+| `Plan.cheapest` | The jobs compete for one scarce key, in amounts that make millions of different totals, or hundreds of jobs make hundreds of thousands | Use coarser units, if you can |
 
 ### Requirements and bundles
 Each new bundle is compared with those kept so far. So making a list of a thousand takes some 20 ms, and one of ten thousand takes a second or two.
@@ -245,6 +245,6 @@ The other times were measured by hand.
 | Finding ceilings | ceiling.stet does the search, and stages.stet orders the bundles for it |
 | Planning | plan.stet calls search.stet. That gets the scarce keys from market.stet and resource.stet, and compares partial plans with draft.stet, contest.stet and score.stet |
 
-**Proofs.** The files at the top have the code that runs, and what's promised to callers: the claims, and the terms that the public ones are written in. choice.stet has those terms for plans, and proved.stet has the laws that compare several calls. Every other term and lemma is in proofs/, where proofs/x.stet belongs to x.stet, or else says what it's for. Before you add a `proved require`, read the warning at the top of enough.stet.
+**Proofs.** The files at the top have the code that runs, and what's promised to callers: the claims, and the terms that the public ones are written in. choice.stet has those terms for plans, and proved.stet has the laws that compare several calls. Every other term and lemma is in proofs/. There, each file has the name of the one that it serves, except that ranking.stet serves the search, and missing.stet and renaming.stet serve proved.stet. Before you add a `proved require`, read the warning at the top of enough.stet.
 
 **Tests.** x.tests checks x.stet from the inside, and the files in tests/ use the package as a caller would. `stet test` runs both kinds. test/ has scripts, which time the optimized code and try an importer, and run only with `stet test --scripts`. test/helpers/ has the samples and checks that they all share. The script in slow/ is run by hand.

@@ -23,9 +23,7 @@ pub fn worth_keeping<K: Key + Copy + Owned, P: Owned>(
   axis = axis_for(drafts, contests) else return compare_all(drafts, contests)
   drafts.sort_by(draft => draft.used.at(axis))
   prove is_pruned(drafts, given, contests) by {
-    prove every draft in given { beats(draft, draft, contests) } by {
-      beats_itself(draft, contests)
-    }
+    prove every draft in given { beats(draft, draft, contests) }
   }
 
   // A sweep only drops a draft for one that came before it, so there's one in each direction.
@@ -47,6 +45,7 @@ fn compare_all<K: Key + Copy + Owned, P: Owned>(
 
   var kept = List<Draft<P>>()
   for done, draft in take drafts {
+    // Each draft so far was kept, or is beaten by one that was.
     invariant is_pruned(kept, (old drafts)[..done], contests)
 
     if kept.any(other => other.is_as_good_as(draft, contests)) { continue }

@@ -206,7 +206,6 @@ fn extended<K: Key + Copy + Owned>(
 
   var used = copy draft.used, score = draft.score.plus(step.score)
   for slot, contest in contests {
-    invariant can_extend(draft, step, contests[..slot])
     invariant adds_up(used, score, draft, step, contests, slot)
 
     resource = contest.resource

@@ -36,9 +36,6 @@ pub fn add_each_pair<K: Key + Copy + Owned>(
         == any done in first[..i] { has_room_for_one(holdings, done, second) }
     }
 
-    invariant every overflow in overflows { is_overflow_of(overflow, first, second) }
-    invariant every done in first[..i] { has_each_overflow(overflows, done, second) }
-
     spec before = sums
     for j, theirs in second {
       invariant every holdings: Bundle<K> {

@@ -173,10 +173,6 @@ proof fn only_a_rival_could_cover<K: Key + Copy + Owned>(
 
   claim if are_distinct_maximums(ceilings) and limit < ceilings[at].height(key) {
     is_only_under(low, ceilings, at)
-  } by {
-    prove every i, other in ceilings {
-      if i != at and other.contains(low) { limit <= other.height(key) < top }
-    }
   }
 }
 

@@ -1,4 +1,4 @@
-// The lemmas behind the second search, for a plan that fits.
+// The lemma behind the second search, for a plan that fits.
 
 part of plan
 
@@ -13,20 +13,5 @@ proof fn capping_rules_out_large_amounts<K: Key + Copy + Owned>(
     cost_of(rival, holdings, all_capped) == cost_of(rival, holdings, offers)
       and can_buy(rival, holdings, all_capped)
         == (can_buy(rival, holdings, offers) and not buys_too_much(rival, holdings))
-  } by {
-    capping_one_choice(rival, holdings, offers, all_capped)
   }
-}
-
-proof fn capping_one_choice<K: Key + Copy + Owned>(
-  choice: [Bundle<K>],
-  holdings: Bundle<K>,
-  offers: [Offer<K>],
-  all_capped: [Offer<K>],
-) {
-  require all_capped.size == offers.size
-  require every at, offer in offers { identical(all_capped[at], capped(offer)) }
-  claim cost_of(choice, holdings, all_capped) == cost_of(choice, holdings, offers)
-  claim can_buy(choice, holdings, all_capped)
-    == (can_buy(choice, holdings, offers) and not buys_too_much(choice, holdings))
 }

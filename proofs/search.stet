@@ -518,7 +518,6 @@ proof fn starts_grow<K: Key + Copy + Owned>(
     an_extension_is_right(draft, step, resources, scarce, with_later)
   }
 
-  prove every extension in longer { is_right(extension, resources, scarce) }
   prove every step in steps {
     every draft in shorter {
       if can_extend(draft, step, with_later) {

@@ -89,9 +89,6 @@ pub proof fn sums_that_fit_are_kept<K: Key + Copy + Owned>(
       if every key: K { sum.amount(key) == mine.amount(key) + theirs.amount(key) } {
         combined.is_met_by_total(mine, theirs)
       }
-    } by {
-      prove second.is_met_after(mine, sum)
-      prove combined.is_met_by(sum)
     }
   }
 }
